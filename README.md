@@ -1,0 +1,3 @@
+# Last Sleds Before the Thaw
+
+A hauling race over melting roads, for the terminal. SPEC.md has the brief.
