@@ -1,0 +1,93 @@
+// The snow on the roads. Once it has fallen, only `shovel` and `melt` change its depth.
+import arrays
+import random
+import ./valley { Road, road_count }
+import ./weather { Side, Wind }
+
+// The most snow that one turn of shoveling moves.
+pub const shovelful = 3
+
+const deep_start = 9
+const shallow_start = 7
+
+// Each array has an item for each road, in the order of `Road.all`.
+pub type Snow {
+  pub readonly depths: [Size; road_count],
+  pub readonly exposures: [Side; road_count],
+  pub readonly packed: [Bool; road_count] = [false; road_count],
+}
+
+pub fn Snow.of(depths: [Size; road_count], exposures: [Side; road_count]) -> Snow {
+  Snow { depths, exposures }
+}
+
+// Lays out a new valley. To keep it fair, every woodlot has one deep road and one shallow one,
+// which lie open to different winds, and the mill's roads are all deep, with every wind among them.
+pub fn Snow.fall(edit rng: random.Rng) -> Snow {
+  var depths: [Size; road_count] = [deep_start; road_count]
+  var exposures = List<Side>()
+  for woodlot in 0..4 {
+    depths[2 * woodlot + rng.below(2)] = shallow_start
+    exposures.append(rng.sample(Side.all, 2))
+  }
+
+  var at_mill = rng.sample(Side.all, 3) + rng.sample(Side.all, 1)
+  rng.shuffle(edit at_mill)
+  exposures.append(at_mill)
+  Snow.of(depths, arrays.map(Road.all, road => exposures[Int(road)]))
+}
+
+pub fn Snow.depth(self, road: Road) -> Size { @depths[Int(road)] }
+pub fn Snow.exposure(self, road: Road) -> Side { @exposures[Int(road)] }
+pub fn Snow.is_packed(self, road: Road) -> Bool { @packed[Int(road)] }
+pub fn Snow.is_bare(self, road: Road) -> Bool { @depth(road) == 0 }
+
+// A packed road loses nothing in the coming night.
+pub fn Snow.pack(edit self, road: Road) { @packed[Int(road)] = true }
+
+// Returns how much snow was moved.
+pub fn Snow.shovel(edit self, from: Road, onto: Road) -> Size {
+  require from != onto
+
+  // No snow is created or lost.
+  claim @depths.sum() == (old @depths).sum()
+  claim result == min(3, (old self).depth(from))
+  claim @depth(from) == (old self).depth(from) - result
+  claim @depth(onto) == (old self).depth(onto) + result
+
+  moved = min(shovelful, @depth(from))
+  @depths[Int(from)] -= moved
+  @depths[Int(onto)] += moved
+  moved
+}
+
+// Passes a night, which also softens the roads that were packed.
+pub fn Snow.melt(edit self, wind: Wind) {
+  claim has_melted(old self, self, wind)
+
+  for at in 0..road_count {
+    if not @packed[at] {
+      @depths[at] = max(@depths[at] - wind.melt(@exposures[at]), 0)
+    }
+  }
+
+  @packed = [false; road_count]
+}
+
+// The rule for a night, with the numbers that the player is told.
+pub spec fn has_melted(dusk: Snow, dawn: Snow, wind: Wind) -> Bool {
+  dawn.exposures == dusk.exposures and every at in 0..road_count {
+    not dawn.packed[at]
+      and dawn.depths[at]
+        == max(0, dusk.depths[at] - loss(dusk.packed[at], dusk.exposures[at], wind))
+  }
+}
+
+spec fn loss(is_packed: Bool, exposure: Side, wind: Wind) -> Int {
+  if is_packed { return 0 }
+  match (exposure, wind) {
+    (:west, :west_breeze) | (:south, :south_breeze) | (:east, :east_breeze) => 3
+    (:west, :west_gale) | (:south, :south_gale) | (:east, :east_gale) => 5
+    else => 1
+  }
+}
