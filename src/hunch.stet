@@ -1,0 +1,44 @@
+// A belief about the week's weather: how likely each order of the winds is.
+import ./weather { Night, Wind }
+
+// Weights are positive, and only their ratios matter.
+type Week { winds: List<Wind>, weight: F64 }
+pub type Hunch { weeks: List<Week> }
+
+// Every order is equally likely.
+pub fn Hunch.new() -> Hunch {
+  var weeks: List<Week> = [Week { winds: [], weight: 1.0 }]
+  for _ in Wind.all {
+    weeks = weeks.flat_map(week => {
+      unused = Wind.all.filter(wind => not week.winds.has(wind))
+      unused.map(wind => Week { ..week, winds: week.winds + [wind] })
+    })
+  }
+
+  Hunch { weeks }
+}
+
+// Returns what to believe on learning a night's wind, which has to be one that's still possible.
+pub fn Hunch.given(self, night: Night, wind: Wind) -> Hunch {
+  weeks = @weeks.filter(week => week.winds[night - 1] == wind)
+  if weeks.is_empty() { panic("a wind that was ruled out can't blow") }
+  Hunch { weeks }
+}
+
+pub fn Hunch.chance(self, night: Night, wind: Wind) -> F64 {
+  @weeks.sum(week => if week.winds[night - 1] == wind { week.weight } else { 0.0 }) / @total()
+}
+
+// Returns the chance of each possible run of winds over the `nights` nights that follow the start
+// of `day`. A run stops at the end of the week.
+pub fn Hunch.outlooks(self, day: Int, nights: Size) -> Map<List<Wind>, F64> {
+  total = @total()
+  var outlooks = Map<List<Wind>, F64>()
+  for week in @weeks {
+    outlooks.get_or_insert(week.winds[day - 1..].first_items(nights), 0.0) += week.weight / total
+  }
+
+  outlooks
+}
+
+fn Hunch.total(self) -> F64 { @weeks.sum(week => week.weight) }
