@@ -25,6 +25,21 @@ pub fn Hunch.given(self, night: Night, wind: Wind) -> Hunch {
   Hunch { weeks }
 }
 
+// Applies Bayes' rule to something that was seen. `likelihood` says how likely it was under each
+// wind that may blow on this night, and has to be positive.
+pub fn Hunch.weighed(self, night: Night, likelihood: fn(Wind) -> F64) -> Hunch {
+  var weeks = copy @weeks
+  for wind in Wind.all {
+    if @chance(night, wind) == 0.0 { continue }
+    factor = likelihood(wind)
+    for edit week in weeks {
+      if week.winds[night - 1] == wind { week.weight *= factor }
+    }
+  }
+
+  Hunch { weeks }
+}
+
 pub fn Hunch.chance(self, night: Night, wind: Wind) -> F64 {
   @weeks.sum(week => if week.winds[night - 1] == wind { week.weight } else { 0.0 }) / @total()
 }

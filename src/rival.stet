@@ -1,16 +1,32 @@
-// How a computer carter chooses a move. Nothing here is ever given a Game, so nothing here can look
-// at the forecast.
+// How a computer carter chooses a move, and reads the moves of others. Nothing here is ever given a
+// Game, so nothing here can look at the forecast.
 import ./game { View }
 import ./hunch { Hunch }
 import ./plan
 import ./race { Move, Race }
-import ./weather { Wind }
+import ./route
+import ./weather { Night, Wind }
 
 // A carter thinks through every wind that may blow on this many nights.
 const nights_ahead = 2
 
+// Carters keep to the plain way unless a detour gains this many logs, so a detour has a reason.
+const force_of_habit = 0.1
+
+// A move that's worth this many logs less than another is thought e times less likely to be played.
+const carelessness = 0.4
+
+// The share of moves that are put down to bluffs and blunders. It keeps any wind from being ruled
+// out.
+const bluff_share = 0.1
+
 // The legal moves, and what they're worth under each run of winds that may come.
-type Options { day: Int, moves: List<Move>, worths: Map<List<Wind>, List<F64>> }
+type Options {
+  day: Int,
+  moves: List<Move>,
+  reluctance: List<F64>,
+  worths: Map<List<Wind>, List<F64>>,
+}
 
 fn Options.new(race: Race, hunch: Hunch) -> Options {
   moves = race.legal_moves()
@@ -18,13 +34,18 @@ fn Options.new(race: Race, hunch: Hunch) -> Options {
   Options {
     day: race.day(),
     moves,
+    reluctance: moves.map(move => if move is :haul(road) and route.is_detour(race, road) {
+      force_of_habit
+    } else {
+      0.0
+    }),
     worths: Map.of(runs, winds => (winds, plan.worths(race, moves, winds))),
   }
 }
 
 // Returns each move's expected worth. The hunch may allow no wind that the first one ruled out.
 fn Options.expected(self, hunch: Hunch) -> List<F64> {
-  var expected = List.filled(@moves.size, 0.0)
+  var expected = @reluctance.map(logs => -logs)
   for winds, chance in hunch.outlooks(@day, nights_ahead) {
     worths = @worths.get(winds) else panic("a hunch only narrows")
     for at, worth in worths { expected[at] += chance * worth }
@@ -38,8 +59,24 @@ fn Options.best(self, hunch: Hunch) -> Move {
   @moves[@expected(hunch).find_max_by(worth => worth) else panic("resting is always legal")]
 }
 
+// Returns how likely a carter who had this hunch would be to play the move.
+fn Options.likelihood(self, move: Move, hunch: Hunch) -> F64 {
+  at = @moves.find(move) else panic("only legal moves are read")
+  expected = @expected(hunch)
+  in_earnest = 1.0 / expected.sum(worth => ((worth - expected[at]) / carelessness).exp())
+  (1.0 - bluff_share) * in_earnest + bluff_share / F64(@moves.size)
+}
+
 // Chooses a move from the mover's own view, and `talk`, which is what anyone could have worked out.
 pub fn choose(view: View, talk: Hunch) -> Move {
   hunch = talk.given(view.secret.night, view.secret.wind)
   Options(view.race, hunch).best(hunch)
+}
+
+// Returns what anyone should believe on seeing the mover, who knows `night`, play this move. Each
+// wind gains or loses by how much sense the move would make to someone who knew that it was coming.
+pub fn read_move(talk: Hunch, race: Race, night: Night, move: Move) -> Hunch {
+  if night < race.day() { return talk }  // That secret has already blown.
+  options = Options(race, talk)
+  talk.weighed(night, wind => options.likelihood(move, talk.given(night, wind)))
 }
