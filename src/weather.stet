@@ -9,20 +9,24 @@ pub type Night = Int where 1 <= it <= night_count
 // Where a wind comes from, or which wind a road lies open to.
 pub type Side = west | south | east
 
-pub table Wind | side: Side | bite: Size | title: Str {
-  west_breeze  | :west      | 3          | "west breeze"
-  west_gale    | :west      | 5          | "west gale"
-  south_breeze | :south     | 3          | "south breeze"
-  south_gale   | :south     | 5          | "south gale"
-  east_breeze  | :east      | 3          | "east breeze"
-  east_gale    | :east      | 5          | "east gale"
+pub table Wind | side: Side | is_gale: Bool {
+  west_breeze  | :west      | false
+  west_gale    | :west      | true
+  south_breeze | :south     | false
+  south_gale   | :south     | true
+  east_breeze  | :east      | false
+  east_gale    | :east      | true
 }
 
+pub fn Wind.title(self) -> Text { "{@side} {if @is_gale { "gale" } else { "breeze" }}" }
+
+pub const gale_melt = 5
+pub const breeze_melt = 3
 pub const sheltered_melt = 1
 
 // Returns how much snow a night of this wind melts from a road that lies open to `exposure`.
 pub fn Wind.melt(self, exposure: Side) -> Size {
-  if @side == exposure { @bite } else { sheltered_melt }
+  if @side != exposure { sheltered_melt } else if @is_gale { gale_melt } else { breeze_melt }
 }
 
 // The wind of every night. Nothing can change one once it's drawn.

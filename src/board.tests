@@ -1,0 +1,66 @@
+import ./game { Game }
+import ./valley { road_count }
+import ./weather { Side }
+
+const secret_nights: [Night; 4] = [3, 2, 5, 4]
+const secret = Secret { night: 3, wind: :east_gale }
+
+test "the board shows loose, packed and bare roads, and where everyone is" {
+  var race = Race(Snow.of([3; road_count], [Side.south; road_count]))
+  _ = race.play(:haul(:aspen_kirk))
+  _ = race.play(:haul(:birch_kirk))
+  _ = race.play(:shovel(:cedar_ford, :cedar_tarn))
+  _ = race.play(:pack(:elm_tarn))
+  expect draw(View { race, secret }, secret_nights).join("\n") == """
+    Day 1 of 7, hour 2 of 4
+
+       Aspen --- 3s -- Kirk[YM] -- 3s ---- Birch             Delivered  Sled  Knows
+         |                 |                 |        You            0     3  night 3
+        3s                3s                3s        Marit          0     3  night 2
+         |                 |                 |        Oskar          0     5  night 5
+        Inn ---- 3s ---- Mill ---- 3s ---- Ford       Rut            0     5  night 4
+         |                 |                 :
+        3s                3s                0s
+         |                 |                 :
+      Elm[R] === 3s ==== Tarn ---- 6s -- Cedar[O]
+
+    Gales to come: west, south, east. Breezes to come: west, south, east.
+    Your secret: east gale on night 3, after day 3.
+    """
+}
+
+test "the forecast says who knows tonight, and drops a secret that has blown" {
+  var race = Race(Snow.of([9; road_count], [Side.south; road_count]))
+  var told = List<List<Text>>()
+  for wind in [Wind.west_gale, Wind.south_gale, Wind.east_gale] {
+    while not race.is_dusk() { _ = race.play(:rest) }
+    race.pass_night(wind)
+    told.push(forecast_lines(View { race, secret }, secret_nights))
+  }
+
+  expect told[0][1..]
+    == ["Marit knows tonight's wind.", "Your secret: east gale on night 3, after day 3."]
+  expect told[1][1..] == ["Only you were told tonight's wind: east gale."]
+  expect told[2]
+    == ["Gales to come: none. Breezes to come: west, south, east.", "Rut knows tonight's wind."]
+}
+
+test "a crowd and deep snow fit on the map anywhere" {
+  place = each(Place.all)
+  var race = Race(Snow.of([99; road_count], [Side.south; road_count]))
+  while not race.is_dusk() {
+    from = race.sled(race.mover()).place
+    nearer = Road.all.first_where(
+      road => road.touches(from) and steps(road.beyond(from), place) < steps(from, place)
+    )
+    _ = race.play(if nearer is some(road) { :haul(road) } else { :rest })
+  }
+
+  drawn = map_lines(race).join("\n")
+  expect drawn.contains("{place.title}[YMOR]")
+  expect drawn.count("99s") == road_count
+}
+
+fn steps(a: Place, b: Place) -> Int {
+  (Int(a) / 3 - Int(b) / 3).abs() + (Int(a) % 3 - Int(b) % 3).abs()
+}
