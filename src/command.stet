@@ -1,0 +1,51 @@
+// Reads a line that the player typed.
+import ./race { Move }
+import ./valley { Place, Road, road_between }
+
+pub type Command = play(Move) | look | help | quit
+
+pub type Mistake = not_a_command | wrong_places(Verb) | not_a_place | no_road_to(Place)
+
+// Where two begin with the same letters, the earlier one wins.
+pub table Verb | usage: Str {
+  haul         | "haul PLACE"
+  pack         | "pack PLACE"
+  shovel       | "shovel FROM ONTO"
+  rest         | "rest"
+  look         | "look"
+  help         | "help"
+  quit         | "quit"
+}
+
+fn verb_named(word: Str) -> Verb? { Verb.all.first_where(verb => verb.name.starts_with(word)) }
+
+fn place_named(word: Str) -> Place? { Place.all.first_where(place => place.name.starts_with(word)) }
+
+// A road is named by the place at its far end.
+fn road_named(word: Str, here: Place) -> Road {
+  place = place_named(word) else fail Mistake.not_a_place
+  road_between(here, place) else fail Mistake.no_road_to(place)
+}
+
+// `here` is where the player's sled is. Any word may be cut short, and a place alone means a haul.
+pub fn parse(line: Str, here: Place) -> Command {
+  lower = line.lower_ascii()
+  words = lower.words().list()
+  first = words.first() else return :look
+  if words is ["?"] | ["h"] { return :help }  // With a place after it, h is for haul.
+  if words.size == 1 and place_named(first) is not none {
+    return :play(:haul(road_named(first, here)))
+  }
+
+  verb = verb_named(first) else fail Mistake.not_a_command
+  match (verb, words[1..]) {
+    (:haul, [to]) => :play(:haul(road_named(to, here)))
+    (:pack, [to]) => :play(:pack(road_named(to, here)))
+    (:shovel, [from, onto]) => :play(:shovel(road_named(from, here), road_named(onto, here)))
+    (:rest, []) => :play(:rest)
+    (:look, []) => :look
+    (:help, []) => :help
+    (:quit, []) => :quit
+    else => fail Mistake.wrong_places(verb)
+  }
+}
