@@ -1,0 +1,106 @@
+// Puts what happens into words.
+import ./command { Mistake }
+import ./race { Carter, Haul, Outcome, Race, Refusal, Sled }
+import ./snow { Snow }
+import ./valley { Place, Road, roads_at }
+import ./weather { Wind }
+
+fn logs(count: Int) -> Text { count.with_noun("log", "logs") }
+
+// Gives "a", "a and b" or "a, b and c".
+fn listed(items: [Text]) -> Text {
+  if items.size < 2 { return items.join("") }
+  "{items[..items.size - 1].join(", ")} and {items[items.size - 1]}"
+}
+
+// Gives "You haul" or "Marit hauls".
+fn does(carter: Carter, verb: Str) -> Text {
+  "{carter.title} {verb}{if carter == :you { "" } else { "s" }}"
+}
+
+fn exposed(road: Road, snow: Snow) -> Text { "{road.title()} ({snow.exposure(road)})" }
+
+fn haul_line(carter: Carter, haul: Haul, is_detour: Bool) -> Text {
+  var deeds: List<Text> = []
+  if haul.spilled > 0 { deeds.push("spilling {logs(haul.spilled)} on thin snow") }
+  if haul.unloaded > 0 { deeds.push("delivering {logs(haul.unloaded)}") }
+  if haul.is_reloaded { deeds.push("loading up") }
+
+  way = if is_detour { "{does(carter, "take")} a detour" } else { does(carter, "haul") }
+  "{way} to {haul.sled.place.title}{if deeds.is_empty() { "" } else { ", " }}{listed(deeds)}."
+}
+
+pub fn turn(carter: Carter, outcome: Outcome, is_detour: Bool, snow: Snow) -> Text {
+  match outcome {
+    :hauled(haul) => haul_line(carter, haul, is_detour)
+    :packed(road) => "{does(carter, "pack")} {exposed(road, snow)}."
+    :shoveled(from, onto, moved) =>
+      "{does(carter, "shovel")} {moved} from {exposed(from, snow)} onto {exposed(onto, snow)}."
+    :rested => "{does(carter, "rest")}."
+  }
+}
+
+pub fn stranded(place: Place) -> Text {
+  "You're stranded at {place.title}, where every road is bare."
+}
+
+pub fn night(number: Int, wind: Wind, dusk: Snow, dawn: Snow) -> List<Text> {
+  article = if wind.side == :east { "An" } else { "A" }
+  var lines: List<Text> = ["", "*** Night {number}. {article} {wind.title()} blows. ***"]
+  held = Road.all.filter(road => dusk.is_packed(road) and dusk.exposure(road) == wind.side)
+  if not held.is_empty() {
+    lines.push("Packing saved {listed(held.map(road => road.title()))}.")
+  }
+
+  bared = Road.all.filter(road => dawn.is_bare(road) and not dusk.is_bare(road))
+  if not bared.is_empty() {
+    lines.push("Now bare: {listed(bared.map(road => road.title()))}.")
+  }
+
+  lines + [""]
+}
+
+pub fn prompt(sled: Sled) -> Text {
+  cargo = if sled.logs == 0 { "an empty sled" } else { logs(sled.logs) }
+  neighbors = roads_at(sled.place).map(road => road.beyond(sled.place).title)
+  "You're at {sled.place.title} with {cargo}, next to {neighbors.join(", ")}. Your move?"
+}
+
+pub fn mistake(mistake: Mistake, here: Place) -> Text {
+  match mistake {
+    :not_a_command => "Try haul, pack, shovel, rest, look, help or quit."
+    :wrong_places(verb) => "Write it as: {verb.usage}"
+    :not_a_place => "The places are {Place.all.map(place => place.title).join(", ")}."
+    :no_road_to(place) if place == here => "You're at {here.title}. Name a road by its far end."
+    :no_road_to(place) => "No road runs from {here.title} to {place.title}."
+  }
+}
+
+pub fn refusal(refusal: Refusal) -> Text {
+  match refusal {
+    :out_of_reach(road) => "You aren't at either end of {road.title()}."
+    :bare(road) => "{road.title()} is bare. It's no use until snow is shoveled onto it."
+    :packed(road) => "{road.title()} is already packed hard until morning."
+    :same_road => "Shovel from one road onto a different one."
+  }
+}
+
+pub fn ending(race: Race) -> List<Text> {
+  var lines: List<Text> = [
+    "",
+    "*** The thaw has come, and the last snow runs into the river. ***",
+    "",
+  ]
+  for carter in Carter.all.sorted_by(carter => -race.sled(carter).delivered) {
+    sled = race.sled(carter)
+    left = if sled.logs > 0 { ", and left {sled.logs} in the mud" } else { "" }
+    lines.push("{carter.title} delivered {logs(sled.delivered)}{left}.")
+  }
+
+  verdict = match race.leaders()[..] {
+    [winner] => "{does(winner, "win")}!"
+    winners => "{listed(winners.map(winner => copy winner.title))} share the win."
+  }
+
+  lines + ["", verdict]
+}
