@@ -6,7 +6,7 @@ import ./snow { Snow }
 import ./valley { Place, Road }
 import ./weather { Night, Wind }
 
-const map_width = 50
+const map_width = 49
 const map_height = 9
 
 type Canvas { rows: List<List<u8>> }

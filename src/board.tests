@@ -14,11 +14,11 @@ test "the board shows loose, packed and bare roads, and where everyone is" {
   expect draw(View { race, secret }, secret_nights).join("\n") == """
     Day 1 of 7, hour 2 of 4
 
-       Aspen --- 3s -- Kirk[YM] -- 3s ---- Birch             Delivered  Sled  Knows
-         |                 |                 |        You            0     3  night 3
-        3s                3s                3s        Marit          0     3  night 2
-         |                 |                 |        Oskar          0     5  night 5
-        Inn ---- 3s ---- Mill ---- 3s ---- Ford       Rut            0     5  night 4
+       Aspen --- 3s -- Kirk[YM] -- 3s ---- Birch            Delivered  Sled  Knows
+         |                 |                 |       You            0     3  night 3
+        3s                3s                3s       Marit          0     3  night 2
+         |                 |                 |       Oskar          0     5  night 5
+        Inn ---- 3s ---- Mill ---- 3s ---- Ford      Rut            0     5  night 4
          |                 |                 :
         3s                3s                0s
          |                 |                 :

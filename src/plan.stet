@@ -49,8 +49,9 @@ fn Prospects.an_hour_earlier(self, depths: Depths, carter: Carter) -> Prospects 
 }
 
 // Returns the depths on each of the next `days` days, starting with today.
-fn depths_ahead(take snow: Snow, winds: [Wind], days: Int) -> List<Depths> {
-  var ahead: List<Depths> = [snow.depths], depths = snow.depths
+fn depths_ahead(today: Snow, winds: [Wind], days: Int) -> List<Depths> {
+  var snow = today, depths = today.depths
+  var ahead: List<Depths> = [depths]
   for night in 0..days - 1 {
     if winds.get(night) is some(wind) {
       snow.melt(wind)

@@ -9,13 +9,13 @@ type Route { hours: Int, thinnest: Size }
 fn Route.rank(self) -> (Int, Int) { (@hours, -@thinnest) }
 
 // Returns the best route over snow that begins with this road, and passes no place twice.
-fn best_route(snow: Snow, passed: List<Place>, from: Place, road: Road, goal: Place) -> Route? {
+fn best_route(snow: Snow, passed: [Place], from: Place, road: Road, goal: Place) -> Route? {
   next = road.beyond(from)
   if snow.is_bare(road) or passed.has(next) { return none }
   if next == goal { return Route { hours: 1, thinnest: snow.depth(road) } }
 
-  onward =
-    roads_at(next).filter_map(second => best_route(snow, passed + [from], next, second, goal))
+  behind = passed + [from]
+  onward = roads_at(next).filter_map(second => best_route(snow, behind, next, second, goal))
   rest = try onward.min_by(route => route.rank())
   Route { hours: rest.hours + 1, thinnest: min(rest.thinnest, snow.depth(road)) }
 }

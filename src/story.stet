@@ -1,9 +1,37 @@
 // Puts what happens into words.
+import unicode/wrapping
 import ./command { Mistake }
-import ./race { Carter, Haul, Outcome, Race, Refusal, Sled }
-import ./snow { Snow }
+import ./race { Carter, Haul, Outcome, Race, Refusal, Sled, full_load }
+import ./snow { Snow, shovelful }
 import ./valley { Place, Road, roads_at }
-import ./weather { Wind }
+import ./weather { Wind, breeze_melt, gale_melt, sheltered_melt }
+
+const line_width = 80.0
+
+pub fn rules() -> List<Text> {
+  text = """
+    LAST SLEDS BEFORE THE THAW
+
+    You have one week to haul logs from your woodlot at Aspen to the Mill. Whoever
+    delivers the most wins. Your sled takes on {full_load} logs whenever it comes home.
+
+    A road marked 7w has snow 7 deep, and lies open to the west. Snow bears one log
+    for each unit of depth and spills the rest. No sled can cross a bare road, so
+    take care where you spend the night.
+
+    Each night's wind melts {breeze_melt} (a breeze) or {gale_melt} (a gale) from the roads that lie open
+    to it, and {sheltered_melt} from the others. Each of the six winds blows once. Every carter has
+    been told one night's wind, so watch your rivals. They're watching you.
+
+    A move takes an hour. Name a road by the place at its far end.
+      haul kirk        drive to Kirk (or just: k)
+      pack kirk        that road won't melt tonight, and can't be dug (p k)
+      shovel inn kirk  move up to {shovelful} snow from the first onto the second (s i k)
+      rest             let the hour pass (r)
+      look, help, quit
+    """
+  text.lines().map(line => copy line)
+}
 
 fn logs(count: Int) -> Text { count.with_noun("log", "logs") }
 
@@ -46,18 +74,16 @@ pub fn stranded(place: Place) -> Text {
 
 pub fn night(number: Int, wind: Wind, dusk: Snow, dawn: Snow) -> List<Text> {
   article = if wind.side == :east { "An" } else { "A" }
-  var lines: List<Text> = ["", "*** Night {number}. {article} {wind.title()} blows. ***"]
   held = Road.all.filter(road => dusk.is_packed(road) and dusk.exposure(road) == wind.side)
-  if not held.is_empty() {
-    lines.push("Packing saved {listed(held.map(road => road.title()))}.")
-  }
-
   bared = Road.all.filter(road => dawn.is_bare(road) and not dusk.is_bare(road))
-  if not bared.is_empty() {
-    lines.push("Now bare: {listed(bared.map(road => road.title()))}.")
-  }
+  lines: List<Text> = ["", "*** Night {number}. {article} {wind.title()} blows. ***"]
+  lines + road_news("Packing saved", held) + road_news("Now bare:", bared) + [""]
+}
 
-  lines + [""]
+fn road_news(opening: Str, roads: [Road]) -> List<Text> {
+  if roads.is_empty() { return [] }
+  news = "{opening} {listed(roads.map(road => road.title()))}."
+  wrapping.at_spaces(news, line_width, word => F64(word.size))
 }
 
 pub fn prompt(sled: Sled) -> Text {

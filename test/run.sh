@@ -1,6 +1,22 @@
 #!/bin/sh
-# Runs the built program, $PROGRAM, in an empty folder.
+# Plays whole games with the built program, $PROGRAM, in an empty folder.
 set -eu
 
-"$PROGRAM" > out
-grep -q 'Kirk-Mill' out
+expect_text() {
+  grep -qF -- "$1" out || { echo "expected '$1' in:"; cat out; exit 1; }
+}
+
+# Shuttles by Kirk, and rests whenever that road is closed.
+for round in $(seq 28); do printf 'kirk\nmill\nkirk\naspen\nrest\n'; done > moves
+
+for seed in 1 2 -9223372036854775808 9223372036854775807; do
+  "$PROGRAM" --seed="$seed" < moves > out
+  expect_text 'You haul to Mill'
+  expect_text '*** Night 6.'
+  expect_text 'The thaw has come'
+  "$PROGRAM" --seed="$seed" < moves | cmp - out
+done
+
+# A huge line is just a mistake.
+head -c 20000000 /dev/zero | tr '\0' x | "$PROGRAM" > out
+expect_text 'Try haul, pack'

@@ -1,0 +1,81 @@
+// One sitting of the game: it takes the player's lines, runs the rivals and the nights, and returns
+// the lines to print.
+import ./board
+import ./command
+import ./game { Game }
+import ./hunch { Hunch }
+import ./race { Move }
+import ./rival
+import ./route
+import ./story
+import ./weather { Night }
+
+pub type Session {
+  game: Game,
+  talk: Hunch,  // This is built from moves and past nights alone, and all the rivals share it.
+  has_quit: Bool = false,
+}
+
+pub fn Session.new(seed: Int) -> Session { Session { game: Game.deal(seed), talk: Hunch() } }
+
+pub fn Session.is_finished(self) -> Bool { @has_quit or @game.race.is_over() }
+
+// Returns what to show before the player's move.
+pub fn Session.look(self) -> List<Text> {
+  board.draw(@game.view(:you), @game.secret_nights) + [story.prompt(@game.race.sled(:you))]
+}
+
+// Until the session is finished, it's the player's turn before and after each call.
+pub fn Session.answer(edit self, line: Str) -> List<Text> {
+  here = @game.race.sled(:you).place
+  order = command.parse(line, here) catch mistake { return [story.mistake(mistake, here)] }
+  match order {
+    :look => @look()
+    :help => story.rules()
+    :quit => {
+      @has_quit = true
+      ["You unhitch your horse and walk home."]
+    }
+    :play(move) => {
+      lines = @play(move) catch refusal { return [story.refusal(refusal)] }
+      lines + @play_until_player_can_choose()
+    }
+  }
+}
+
+// Makes the mover's move, and lets everyone read it. A refused move isn't seen.
+fn Session.play(edit self, move: Move) -> List<Text> {
+  before = copy @game.race
+  carter = before.mover()
+  outcome = @game.play(move)
+  @talk = rival.read_move(@talk, before, @game.secret_night(carter), move)
+  is_detour = move is :haul(road) and route.is_detour(before, road)
+  [story.turn(carter, outcome, is_detour, before.snow)]
+}
+
+fn Session.pass_night(edit self) -> List<Text> {
+  night = Night(@game.race.day())
+  dusk = copy @game.race.snow
+  wind = @game.pass_night()
+  @talk = @talk.given(night, wind)
+  story.night(night, wind, dusk, @game.race.snow)
+}
+
+fn Session.play_until_player_can_choose(edit self) -> List<Text> {
+  var lines = List<Text>()
+  while not @game.race.is_over() {
+    if @game.race.is_dusk() { lines.append(@pass_night()) }
+    carter = @game.race.mover()
+    if carter != :you {
+      move = rival.choose(@game.view(carter), @talk)
+      lines.append(@play(move) catch _ { panic("a rival only chooses legal moves") })
+    } else if @game.race.legal_moves() == [:rest] {
+      _ = @play(:rest) catch _ { panic("resting is always legal") }
+      lines.push(story.stranded(@game.race.sled(:you).place))
+    } else {
+      return lines + [""] + @look()
+    }
+  }
+
+  lines + story.ending(@game.race)
+}
