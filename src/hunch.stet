@@ -1,5 +1,5 @@
 // A belief about the week's weather: how likely each order of the winds is.
-import ./weather { Night, Wind }
+import ./weather { Night, Side, Wind }
 
 // Weights are positive, and only their ratios matter.
 type Week { winds: List<Wind>, weight: F64 }
@@ -42,6 +42,10 @@ pub fn Hunch.weighed(self, night: Night, likelihood: fn(Wind) -> F64) -> Hunch {
 
 pub fn Hunch.chance(self, night: Night, wind: Wind) -> F64 {
   @weeks.sum(week => if week.winds[night - 1] == wind { week.weight } else { 0.0 }) / @total()
+}
+
+pub fn Hunch.side_chance(self, night: Night, side: Side) -> F64 {
+  Wind.all.sum(wind => if wind.side == side { @chance(night, wind) } else { 0.0 })
 }
 
 // Returns the chance of each possible run of winds over the `nights` nights that follow the start

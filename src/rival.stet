@@ -5,7 +5,7 @@ import ./hunch { Hunch }
 import ./plan
 import ./race { Move, Race }
 import ./route
-import ./weather { Night, Wind }
+import ./weather { Night, Side, Wind }
 
 // A carter thinks through every wind that may blow on this many nights.
 const nights_ahead = 2
@@ -20,6 +20,9 @@ const carelessness = 0.4
 // out.
 const bluff_share = 0.1
 
+// A move has to raise the chance of a wind by this much to be remarked on.
+const remarkable_rise = 0.08
+
 // The legal moves, and what they're worth under each run of winds that may come.
 type Options {
   day: Int,
@@ -28,17 +31,17 @@ type Options {
   worths: Map<List<Wind>, List<F64>>,
 }
 
+fn reluctance(race: Race, move: Move) -> F64 {
+  if move is :haul(road) and route.is_detour(race, road) { force_of_habit } else { 0.0 }
+}
+
 fn Options.new(race: Race, hunch: Hunch) -> Options {
   moves = race.legal_moves()
   runs = hunch.outlooks(race.day(), nights_ahead).keys()
   Options {
     day: race.day(),
     moves,
-    reluctance: moves.map(move => if move is :haul(road) and route.is_detour(race, road) {
-      force_of_habit
-    } else {
-      0.0
-    }),
+    reluctance: moves.map(move => reluctance(race, move)),
     worths: Map.of(runs, winds => (winds, plan.worths(race, moves, winds))),
   }
 }
@@ -79,4 +82,15 @@ pub fn read_move(talk: Hunch, race: Race, night: Night, move: Move) -> Hunch {
   if night < race.day() { return talk }  // That secret has already blown.
   options = Options(race, talk)
   talk.weighed(night, wind => options.likelihood(move, talk.given(night, wind)))
+}
+
+pub data Rumor { night: Night, side: Side, chance: F64 }
+
+// Returns the side that the night's wind is thought likeliest to come from, if a move has just
+// raised its chance by enough to remark on.
+pub fn rumor(before: Hunch, after: Hunch, night: Night) -> Rumor? {
+  side = try Side.all.max_by(side => after.side_chance(night, side))
+  chance = after.side_chance(night, side)
+  if chance - before.side_chance(night, side) < remarkable_rise { return none }
+  Rumor { night, side, chance }
 }

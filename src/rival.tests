@@ -45,6 +45,12 @@ test "a detour hints at the wind that it avoids" {
   expect 0.8 < read_move(talk, race, 5, :haul(:aspen_kirk)).chance(5, :east_gale) < 1.0
 }
 
+test "only a move that shifts the odds starts a rumor" {
+  (race, talk) = fork_at_dusk()
+  expect rumor(talk, read_move(talk, race, 5, :haul(:aspen_kirk)), 5)?.side == :east
+  expect rumor(talk, read_move(talk, race, 5, :rest), 5) is none
+}
+
 test "a detour says nothing once its carter's night has passed" {
   (race, talk) = fork_at_dusk()
   expect read_move(talk, race, 4, :haul(:aspen_kirk)) == talk

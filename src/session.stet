@@ -37,7 +37,12 @@ pub fn Session.answer(edit self, line: Str) -> List<Text> {
       ["You unhitch your horse and walk home."]
     }
     :play(move) => {
-      lines = @play(move) catch refusal { return [story.refusal(refusal)] }
+      talk_before = copy @talk
+      var lines = @play(move) catch refusal { return [story.refusal(refusal)] }
+      if rival.rumor(talk_before, @talk, @game.secret_night(:you)) is some(rumor) {
+        lines.push(story.rumor(rumor))
+      }
+
       lines + @play_until_player_can_choose()
     }
   }

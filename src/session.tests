@@ -40,3 +40,11 @@ test "a player who types at random reaches the end, on lines that fit a terminal
 
   expect session.game.race.is_over()
 }
+
+test "you're told when your rivals read something into your move" {
+  var session = Session(1)
+  expect session.answer("shovel inn kirk")[..2] == [
+    "You shovel 3 from Aspen-Inn (east) onto Aspen-Kirk (south).",
+    "  Heads turn. The talk is of a south wind on night 5 (54%).",
+  ]
+}

@@ -2,9 +2,10 @@
 import unicode/wrapping
 import ./command { Mistake }
 import ./race { Carter, Haul, Outcome, Race, Refusal, Sled, full_load }
+import ./rival { Rumor }
 import ./snow { Snow, shovelful }
 import ./valley { Place, Road, roads_at }
-import ./weather { Wind, breeze_melt, gale_melt, sheltered_melt }
+import ./weather { Side, Wind, breeze_melt, gale_melt, sheltered_melt }
 
 const line_width = 80.0
 
@@ -68,15 +69,23 @@ pub fn turn(carter: Carter, outcome: Outcome, is_detour: Bool, snow: Snow) -> Te
   }
 }
 
+fn article(side: Side) -> Str {
+  if side == :east { "an" } else { "a" }
+}
+
+pub fn rumor(rumor: Rumor) -> Text {
+  wind = "{article(rumor.side)} {rumor.side} wind on night {rumor.night}"
+  "  Heads turn. The talk is of {wind} ({(100.0 * rumor.chance).to_fixed(0)}%)."
+}
+
 pub fn stranded(place: Place) -> Text {
   "You're stranded at {place.title}, where every road is bare."
 }
 
 pub fn night(number: Int, wind: Wind, dusk: Snow, dawn: Snow) -> List<Text> {
-  article = if wind.side == :east { "An" } else { "A" }
   held = Road.all.filter(road => dusk.is_packed(road) and dusk.exposure(road) == wind.side)
   bared = Road.all.filter(road => dawn.is_bare(road) and not dusk.is_bare(road))
-  lines: List<Text> = ["", "*** Night {number}. {article} {wind.title()} blows. ***"]
+  lines: List<Text> = ["", "*** Night {number} brings {article(wind.side)} {wind.title()}. ***"]
   lines + road_news("Packing saved", held) + road_news("Now bare:", bared) + [""]
 }
 

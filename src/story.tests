@@ -27,7 +27,7 @@ test "a night tells what packing saved and what has just gone bare" {
   dawn.melt(:west_gale)
   expect night(2, :west_gale, dusk, dawn) == [
     "",
-    "*** Night 2. A west gale blows. ***",
+    "*** Night 2 brings a west gale. ***",
     "Packing saved Elm-Inn.",
     "Now bare: Kirk-Mill.",
     "",
@@ -43,3 +43,6 @@ test "logs on a sled don't win, and a tie is shared" {
     == ["Marit delivered 5 logs.", "You delivered 0 logs, and left 5 in the mud."]
   expect ending(race).last() == "Marit wins!"
 }
+
+expect rumor(Rumor { night: 4, side: :east, chance: 0.617 })
+  == "  Heads turn. The talk is of an east wind on night 4 (62%)."

@@ -12,7 +12,7 @@ for round in $(seq 28); do printf 'kirk\nmill\nkirk\naspen\nrest\n'; done > move
 for seed in 1 2 -9223372036854775808 9223372036854775807; do
   "$PROGRAM" --seed="$seed" < moves > out
   expect_text 'You haul to Mill'
-  expect_text '*** Night 6.'
+  expect_text '*** Night 6 brings'
   expect_text 'The thaw has come'
   "$PROGRAM" --seed="$seed" < moves | cmp - out
 done
