@@ -32,6 +32,10 @@ pub type Game {
     }
   }
 
+pub fn Game.new(snow: Snow, forecast: Forecast, secret_nights: [Night; carter_count]) -> Game {
+  Game { race: Race(snow), secret_nights, forecast }
+}
+
 pub fn Game.deal(seed: Int) -> Game {
   var rng = random.new(seed)
   snow = Snow.fall(edit rng)
@@ -41,7 +45,7 @@ pub fn Game.deal(seed: Int) -> Game {
   // knowing as much as these.
   var secret_nights: [Night; carter_count] = [2, 3, 4, 5]
   rng.shuffle(edit secret_nights)
-  Game { race: Race(snow), secret_nights, forecast }
+  Game(snow, forecast, secret_nights)
 }
 
 pub fn Game.secret_night(self, carter: Carter) -> Night { @secret_nights[Int(carter)] }

@@ -100,6 +100,22 @@ pub fn Race.play(edit self, move: Move) -> Outcome {
 
   claim fails == ((old self).refusal(move) is not none)
   claim if fails { self == old self }
+
+  // A road with snow is always open to a sled at one of its ends.
+  claim if move is :haul(road) {
+    at = Int((old self).mover())
+    if old @snow.depths[Int(road)] > 0 and road.touches(old @sleds[at].place) {
+      succeeds and joins(road, old @sleds[at].place, @sleds[at].place)
+    } else {
+      fails
+    }
+  }
+
+  // Nobody gets timber anywhere but at their own woodlot.
+  claim every at, carter in Carter.all {
+    @sleds[at].logs <= old @sleds[at].logs or @sleds[at].place == carter.woodlot
+  }
+
   claim if succeeds { @turns_today == old @turns_today + 1 }
   claim @past_winds == old @past_winds and @snow.exposures == old @snow.exposures
   claim @snow.depths.sum() == (old @snow.depths).sum()

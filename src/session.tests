@@ -1,5 +1,8 @@
 import random
+import ./race { Carter }
+import ./snow { Snow }
 import ./valley { Place }
+import ./weather { Forecast, Wind }
 
 test "a line that isn't a legal move costs nothing" {
   var session = Session(1)
@@ -47,4 +50,66 @@ test "you're told when your rivals read something into your move" {
     "You shovel 3 from Aspen-Inn (east) onto Aspen-Kirk (south).",
     "  Heads turn. The talk is of a south wind on night 5 (54%).",
   ]
+}
+
+// Returns what's printed up to a night, while you rest, in a week with these winds.
+fn lines_before(night: Night, snow: Snow, winds: [Wind; 6], nights: [Night; 4]) -> List<Text> {
+  var session = Session { game: Game(snow, Forecast.of(winds), nights), talk: Hunch() }
+  var lines = session.look()
+  while session.game.race.day() <= night { lines.append(session.answer("rest")) }
+  lines[..lines.find_where(line => line.starts_with("*** Night {night}")) else panic("it passed")]
+}
+
+// Nobody knows night 6, so swapping its wind with a carter's changes what only that carter knows.
+test "a secret shows in nothing but its own carter's moves, until it blows" {
+  var rng = random.new(each(1, 2)), winds = Wind.all
+  snow = Snow.fall(edit rng)
+  rng.shuffle(edit winds)
+  nights: [Night; 4] = [4, 2, 5, 3]
+  carter = each(Carter.all)
+  night = nights[Int(carter)]
+  var swapped = copy winds
+  swapped.swap(night - 1, 5)
+
+  one = lines_before(night, snow, winds, nights)
+  other = lines_before(night, snow, swapped, nights)
+  if carter == :you {
+    expect one != other
+    expect without_your_secret(one) == without_your_secret(other)
+  } else {
+    var same = 0
+    while one.get(same) is some(line) and other.get(same) == line { same += 1 }
+
+    // A carter may well make the same moves under both winds.
+    expect one == other or one[same].starts_with("{carter.title} ")
+  }
+}
+
+fn without_your_secret(lines: [Text]) -> List<Text> {
+  lines.filter(line => not line.starts_with("Your secret") and not line.starts_with("Only you"))
+}
+
+// Plays a week with a computer carter in your seat too. Returns how much likelier than by chance
+// the talk made each secret wind, on the eve of its night.
+fn insights(seed: Int) -> List<F64> {
+  var session = Session(seed), ratios = List<F64>()
+  while session.game.race.day() <= 5 {
+    if session.game.race.is_dusk() {
+      night = Night(session.game.race.day())
+      talk = copy session.talk
+      _ = session.pass_night()
+      wind = session.game.race.past_winds[night - 1]
+      if night >= 2 { ratios.push(talk.chance(night, wind) * F64(7 - night)) }
+    }
+
+    _ = session.play(rival.choose(session.game.view(session.game.race.mover()), session.talk))
+  }
+
+  ratios
+}
+
+test "watching moves makes the true wind at least twice as likely as a blind guess, on average" {
+  set_time_limit(120s)
+  ratios = [1, 2, 3, 4].flat_map(seed => insights(seed))
+  expect ratios.sum() / F64(ratios.size) > 2.0
 }

@@ -32,11 +32,17 @@ pub fn Wind.melt(self, exposure: Side) -> Size {
 // The wind of every night. Nothing can change one once it's drawn.
 pub type Forecast { winds: [Wind; night_count] }
 
+pub fn Forecast.of(winds: [Wind; night_count]) -> Forecast {
+  require Wind.all.all(wind => winds.has(wind))
+
+  Forecast { winds }
+}
+
 // Each wind blows on exactly one night, so knowing one night says something about the others.
 pub fn Forecast.draw(edit rng: random.Rng) -> Forecast {
   var winds = Wind.all
   rng.shuffle(edit winds)
-  Forecast { winds }
+  Forecast.of(winds)
 }
 
 pub fn Forecast.wind(self, night: Night) -> Wind { @winds[night - 1] }
