@@ -1,5 +1,4 @@
 // The rules of the race. A Race holds only what every carter can see, so it has no forecast.
-import arrays
 import ./snow { Snow, has_melted }
 import ./valley { Place, Road, roads_at }
 import ./weather { Wind, night_count }
@@ -54,10 +53,11 @@ pub type Race {
   pub readonly turns_today: Int where 0 <= it <= turns_per_day = 0,
 }
 
-// Every sled starts at its woodlot, fully loaded.
+fn Carter.first_sled(self) -> Sled { Sled { place: @woodlot, logs: full_load, delivered: 0 } }
+
 pub fn Race.new(snow: Snow) -> Race {
-  sleds =
-    arrays.map(Carter.all, carter => Sled { place: carter.woodlot, logs: full_load, delivered: 0 })
+  var sleds = [Carter.you.first_sled(); carter_count]
+  for at, carter in Carter.all { sleds[at] = carter.first_sled() }
   Race { snow, sleds }
 }
 

@@ -1,7 +1,6 @@
 // The snow on the roads. Once it has fallen, only `shovel` and `melt` change its depth.
-import arrays
 import random
-import ./valley { Road, road_count }
+import ./valley { Place, Road, road_count, roads_at }
 import ./weather { Side, Wind }
 
 // The most snow that one turn of shoveling moves.
@@ -25,16 +24,17 @@ pub fn Snow.of(depths: [Size; road_count], exposures: [Side; road_count]) -> Sno
 // which lie open to different winds, and the mill's roads are all deep, with every wind among them.
 pub fn Snow.fall(edit rng: random.Rng) -> Snow {
   var depths: [Size; road_count] = [deep_start; road_count]
-  var exposures = List<Side>()
-  for woodlot in 0..4 {
-    depths[2 * woodlot + rng.below(2)] = shallow_start
-    exposures.append(rng.sample(Side.all, 2))
+  var exposures = [Side.west; road_count]
+  for woodlot in [Place.aspen, Place.birch, Place.cedar, Place.elm] {
+    roads = roads_at(woodlot)
+    depths[Int(roads[rng.below(2)])] = shallow_start
+    for at, side in rng.sample(Side.all, 2) { exposures[Int(roads[at])] = side }
   }
 
-  var at_mill = rng.sample(Side.all, 3) + rng.sample(Side.all, 1)
-  rng.shuffle(edit at_mill)
-  exposures.append(at_mill)
-  Snow.of(depths, arrays.map(Road.all, road => exposures[Int(road)]))
+  var sides = rng.sample(Side.all, 3) + rng.sample(Side.all, 1)
+  rng.shuffle(edit sides)
+  for at, road in roads_at(:mill) { exposures[Int(road)] = sides[at] }
+  Snow.of(depths, exposures)
 }
 
 pub fn Snow.depth(self, road: Road) -> Size { @depths[Int(road)] }
