@@ -14,3 +14,21 @@
 4. My rivals know only their own forecast, and what they can infer from moves.
 5. Only logs that were delivered to the mill count.
 6. A mistyped or refused move costs me nothing, and everyone gets the same number of turns.
+
+## Other rules
+- You move first on day 1, and each day the next carter does.
+- The four secrets are nights 2 to 5, dealt at random. Everyone knows who holds which. Nobody is told
+  night 1 or night 6, and there's no night after day 7.
+- Every woodlot starts with one road 9 deep and one 7 deep, open to different winds. The mill's roads
+  start 9 deep.
+- Sleds don't block each other or wear the snow, and woodlots never run out. Coming home tops up a
+  part load.
+- A bare road can't be packed. Snow may be shoveled onto a bare road, which opens it, or onto a packed
+  one, which stays packed.
+- If every road at your place is bare, your turns pass by themselves until a rival shovels one open.
+- A haul is called a detour if another road would reach the sled's goal sooner, or as soon over deeper
+  snow. The goal is the mill for a sled with logs, and home for an empty one.
+- The percentage in "the talk" uses only what everyone saw. Each rival adds its own secret to that.
+- Carters who tie for the most logs share the win.
+- Commands ignore case, and any word may be cut short. An empty line shows the board again.
+- The end of the input quits. The seed is shown only at the end, since it gives away the forecast.
