@@ -116,6 +116,15 @@ pub fn Race.play(edit self, move: Move) -> Outcome {
     @sleds[at].logs <= old @sleds[at].logs or @sleds[at].place == carter.woodlot
   }
 
+  // Only shoveling moves snow, and it goes the way that was asked.
+  claim if succeeds and move is :shovel(from, onto) {
+    moved = min(3, (old @snow).depth(from))
+    @snow.depth(from) == (old @snow).depth(from) - moved
+      and @snow.depth(onto) == (old @snow).depth(onto) + moved
+  } else {
+    @snow.depths == old @snow.depths
+  }
+
   claim if succeeds { @turns_today == old @turns_today + 1 }
   claim @past_winds == old @past_winds and @snow.exposures == old @snow.exposures
   claim @snow.depths.sum() == (old @snow.depths).sum()
