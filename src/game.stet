@@ -3,6 +3,7 @@
 import random
 import ./race { Carter, Move, Outcome, Race, carter_count, is_fair_step }
 import ./snow { Snow, has_melted }
+import ./valley { road_count }
 import ./weather { Forecast, Night, Wind, night_count }
 
 pub data Secret { night: Night, wind: Wind }
@@ -29,6 +30,16 @@ pub type Game {
   claim every method {
     every at in 0..carter_count {
       is_fair_step(old @race.sleds[at], @race.sleds[at], old @race.snow)
+    }
+  }
+
+  // Whatever anyone does, a packed road keeps all its snow, and stays packed until a night passes.
+  claim every method {
+    every at in 0..road_count {
+      if old @race.snow.packed[at] {
+        @race.snow.depths[at] >= old @race.snow.depths[at]
+          and (@race.snow.packed[at] or @race.past_winds.size > old @race.past_winds.size)
+      }
     }
   }
 

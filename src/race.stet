@@ -1,5 +1,5 @@
 // The rules of the race. A Race holds only what every carter can see, so it has no forecast.
-import ./snow { Snow, has_melted }
+import ./snow { Snow, has_melted, has_packed, has_shoveled }
 import ./valley { Place, Road, roads_at }
 import ./weather { Wind, night_count }
 
@@ -116,13 +116,13 @@ pub fn Race.play(edit self, move: Move) -> Outcome {
     @sleds[at].logs <= old @sleds[at].logs or @sleds[at].place == carter.woodlot
   }
 
-  // Only shoveling moves snow, and it goes the way that was asked.
-  claim if succeeds and move is :shovel(from, onto) {
-    moved = min(3, (old @snow).depth(from))
-    @snow.depth(from) == (old @snow).depth(from) - moved
-      and @snow.depth(onto) == (old @snow).depth(onto) + moved
-  } else {
-    @snow.depths == old @snow.depths
+  // Only shoveling moves snow and only packing marks it, on just the roads that were named.
+  claim if succeeds {
+    match move {
+      :pack(road) => has_packed(old @snow, @snow, road)
+      :shovel(from, onto) => has_shoveled(old @snow, @snow, from, onto)
+      :haul(_) | :rest => @snow == old @snow
+    }
   }
 
   claim if succeeds { @turns_today == old @turns_today + 1 }

@@ -58,6 +58,17 @@ test "a move needs roads within reach, and packed snow can't be dug" {
   ]
 }
 
+test "a packed road stays packed when snow is heaped onto it, and keeps it all overnight" {
+  var race = even_race(5)
+  race.take_turn(:pack(:aspen_inn))
+  race.take_turn(:shovel(:aspen_kirk, :aspen_inn))
+  expect Road.all.filter(road => race.snow.is_packed(road)) == [:aspen_inn]
+  while not race.is_dusk() { race.take_turn(:rest) }
+  race.pass_night(:west_gale)
+  expect Road.all.filter(road => not race.snow.is_bare(road)) == [:aspen_inn]
+  expect race.snow.depth(:aspen_inn) == 8 and not race.snow.is_packed(:aspen_inn)
+}
+
 test "everyone gets 28 turns, and the first move passes around" {
   var race = even_race(5), movers = List<Carter>()
   while not race.is_over() {

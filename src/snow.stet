@@ -43,7 +43,18 @@ pub fn Snow.is_packed(self, road: Road) -> Bool { @packed[Int(road)] }
 pub fn Snow.is_bare(self, road: Road) -> Bool { @depth(road) == 0 }
 
 // A packed road loses nothing in the coming night.
-pub fn Snow.pack(edit self, road: Road) { @packed[Int(road)] = true }
+pub fn Snow.pack(edit self, road: Road) {
+  claim has_packed(old self, self, road)
+
+  @packed[Int(road)] = true
+}
+
+// The rule for packing: it marks that one road, and moves no snow.
+pub spec fn has_packed(before: Snow, after: Snow, road: Road) -> Bool {
+  after.depths == before.depths
+    and after.exposures == before.exposures
+    and every at in 0..road_count { after.packed[at] == (before.packed[at] or at == Int(road)) }
+}
 
 // Returns how much snow was moved.
 pub fn Snow.shovel(edit self, from: Road, onto: Road) -> Size {
@@ -52,13 +63,24 @@ pub fn Snow.shovel(edit self, from: Road, onto: Road) -> Size {
   // No snow is created or lost.
   claim @depths.sum() == (old @depths).sum()
   claim result == min(3, (old self).depth(from))
-  claim @depth(from) == (old self).depth(from) - result
-  claim @depth(onto) == (old self).depth(onto) + result
+  claim has_shoveled(old self, self, from, onto)
 
   moved = min(shovelful, @depth(from))
   @depths[Int(from)] -= moved
   @depths[Int(onto)] += moved
   moved
+}
+
+// The rule for shoveling: 3 snow, or what's left, goes from one road to the other. No other road
+// changes, and every road that was packed stays so.
+pub spec fn has_shoveled(before: Snow, after: Snow, from: Road, onto: Road) -> Bool {
+  moved = min(3, before.depths[Int(from)])
+  after.packed == before.packed
+    and after.exposures == before.exposures
+    and every at in 0..road_count {
+      gain = if at == Int(from) { -moved } else if at == Int(onto) { moved } else { 0 }
+      after.depths[at] == before.depths[at] + gain
+    }
 }
 
 // Passes a night, which also softens the roads that were packed.
