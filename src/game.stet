@@ -1,7 +1,9 @@
 // A race together with its hidden forecast. The forecast only leaves this module a night at a time:
 // as one carter's secret, or once that night has passed.
 import random
-import ./race { Carter, Move, Outcome, Race, carter_count, is_fair_step }
+import ./race {
+  Carter, Move, Outcome, Race, carter_count, has_played, is_allowed, is_fair_step, is_true_report,
+}
 import ./snow { Snow, has_melted }
 import ./valley { road_count }
 import ./weather { Forecast, Night, Wind, night_count }
@@ -78,7 +80,11 @@ pub proof fn other_nights_are_hidden(a: Game, b: Game, carter: Carter) {
 }
 
 pub fn Game.play(edit self, move: Move) -> Outcome {
-  claim if fails { self == old self }
+  require not @race.is_dusk()
+
+  claim succeeds == is_allowed(old @race, move)
+  claim if fails { self == old self } else { has_played(old @race, @race, move) }
+  claim if succeeds { is_true_report(result, old @race, @race, move) }
   claim @race.snow.depths.sum() == (old @race.snow.depths).sum()
 
   @race.play(move)

@@ -72,6 +72,8 @@ pub fn Race.mover(self) -> Carter { Carter.all[(@past_winds.size + @turns_today)
 
 // Returns why the carter whose turn it is can't make this move, or none if they can.
 pub fn Race.refusal(self, move: Move) -> Refusal? {
+  claim (result is none) == is_allowed(self, move)
+
   place = @sled(@mover()).place
   match move {
     :haul(road) | :pack(road) | :shovel(road, _) if not road.touches(place) => :out_of_reach(road)
@@ -83,23 +85,74 @@ pub fn Race.refusal(self, move: Move) -> Refusal? {
   }
 }
 
+// A move needs its roads within reach. Any snow can be hauled over, only loose snow can be packed
+// or dug, and it can be heaped onto any other road.
+pub spec fn is_allowed(race: Race, move: Move) -> Bool {
+  place = race.sleds[Int(race.mover())].place
+  match move {
+    :haul(road) => ends_at(road, place) and race.snow.depths[Int(road)] > 0
+    :pack(road) => ends_at(road, place) and is_loose(race.snow, road)
+    :shovel(from, onto) =>
+      ends_at(from, place) and ends_at(onto, place) and from != onto and is_loose(race.snow, from)
+    :rest => true
+  }
+}
+
+spec fn ends_at(road: Road, place: Place) -> Bool {
+  road.one_end == place or road.other_end == place
+}
+
+spec fn is_loose(snow: Snow, road: Road) -> Bool {
+  snow.depths[Int(road)] > 0 and not snow.packed[Int(road)]
+}
+
 // Resting is always among them, and comes first.
 pub fn Race.legal_moves(self) -> List<Move> {
+  claim every move: Move { result.has(move) == is_allowed(self, move) }
+
   roads = roads_at(@sled(@mover()).place)
   var moves: List<Move> = [:rest]
-  for road in roads {
+  for at, road in roads {
+    invariant has_moves(moves, roads[..at], roads)
+
     moves.append([:haul(road), :pack(road)])
-    for onto in roads { moves.push(:shovel(road, onto)) }
+    for next, onto in roads {
+      invariant has_moves(moves, roads[..at], roads)
+      invariant has_moves(moves, [road], roads[..next])
+
+      moves.push(:shovel(road, onto))
+    }
+  }
+
+  prove every road: Road {
+    if ends_at(road, @sleds[Int(@mover())].place) { roads.has(road) }
+  }
+
+  prove has_moves(moves, roads, roads)
+  prove every move: Move {
+    if is_allowed(self, move) { moves.has(move) }
+  } by {
+    cases move
   }
 
   moves.filter(move => @refusal(move) is none)
 }
 
+// The list has resting, and every move that begins with one of `roads`.
+spec fn has_moves(moves: [Move], roads: [Road], heaps: [Road]) -> Bool {
+  moves.has(:rest) and every road in roads {
+    moves.has(:haul(road))
+      and moves.has(:pack(road))
+      and every onto in heaps { moves.has(:shovel(road, onto)) }
+  }
+}
+
 pub fn Race.play(edit self, move: Move) -> Outcome {
   require not @is_dusk()
 
-  claim fails == ((old self).refusal(move) is not none)
-  claim if fails { self == old self }
+  claim succeeds == is_allowed(old self, move)
+  claim if fails { self == old self } else { has_played(old self, self, move) }
+  claim if succeeds { is_true_report(result, old self, self, move) }
 
   // A road with snow is always open to a sled at one of its ends.
   claim if move is :haul(road) {
@@ -116,22 +169,8 @@ pub fn Race.play(edit self, move: Move) -> Outcome {
     @sleds[at].logs <= old @sleds[at].logs or @sleds[at].place == carter.woodlot
   }
 
-  // Only shoveling moves snow and only packing marks it, on just the roads that were named.
-  claim if succeeds {
-    match move {
-      :pack(road) => has_packed(old @snow, @snow, road)
-      :shovel(from, onto) => has_shoveled(old @snow, @snow, from, onto)
-      :haul(_) | :rest => @snow == old @snow
-    }
-  }
-
-  claim if succeeds { @turns_today == old @turns_today + 1 }
-  claim @past_winds == old @past_winds and @snow.exposures == old @snow.exposures
   claim @snow.depths.sum() == (old @snow.depths).sum()
   claim every at in 0..carter_count { is_fair_step(old @sleds[at], @sleds[at], old @snow) }
-  claim every at in 0..carter_count {
-    at == Int((old self).mover()) or @sleds[at] == old @sleds[at]
-  }
 
   if @refusal(move) is some(reason) { fail reason }
   carter = @mover()
@@ -148,6 +187,60 @@ pub fn Race.play(edit self, move: Move) -> Outcome {
     }
     :shovel(from, onto) => :shoveled(from, onto, @snow.shovel(from, onto))
     :rest => :rested
+  }
+}
+
+// All that a move does. It takes one turn, and only a haul moves a sled, which is the mover's own.
+// Only shoveling moves snow and only packing marks it.
+pub spec fn has_played(before: Race, after: Race, move: Move) -> Bool {
+  mover = before.mover()
+  is_snow_right = match move {
+    :pack(road) => has_packed(before.snow, after.snow, road)
+    :shovel(from, onto) => has_shoveled(before.snow, after.snow, from, onto)
+    :haul(_) | :rest => after.snow == before.snow
+  }
+
+  are_sleds_right = every at in 0..carter_count {
+    if move is :haul(road) and at == Int(mover) {
+      has_hauled(before.sleds[at], after.sleds[at], road, before.snow, mover.woodlot)
+    } else {
+      after.sleds[at] == before.sleds[at]
+    }
+  }
+
+  is_snow_right
+    and are_sleds_right
+    and after.turns_today == before.turns_today + 1
+    and after.past_winds == before.past_winds
+}
+
+// The logs that the snow bears are delivered at the mill, made up to 5 at home, and otherwise kept.
+spec fn has_hauled(before: Sled, after: Sled, road: Road, snow: Snow, woodlot: Place) -> Bool {
+  borne = min(before.logs, snow.depths[Int(road)])
+  joins(road, before.place, after.place)
+    and if after.place == :mill {
+      after.logs == 0 and after.delivered == before.delivered + borne
+    } else {
+      after.logs == (if after.place == woodlot { 5 } else { borne })
+        and after.delivered == before.delivered
+    }
+}
+
+// The outcome is what the player is told of a move, so it has to be what happened.
+pub spec fn is_true_report(outcome: Outcome, before: Race, after: Race, move: Move) -> Bool {
+  was = before.sleds[Int(before.mover())]
+  now = after.sleds[Int(before.mover())]
+  match (move, outcome) {
+    (:haul(road), :hauled(haul)) => haul.sled == now
+      and haul.unloaded == now.delivered - was.delivered
+      and haul.spilled == max(0, was.logs - before.snow.depths[Int(road)])
+      and haul.is_reloaded == (now.logs > was.logs - haul.spilled)
+    (:pack(road), :packed(told)) => told == road
+    (:shovel(from, onto), :shoveled(told_from, told_onto, moved)) => told_from == from
+      and told_onto == onto
+      and moved == before.snow.depths[Int(from)] - after.snow.depths[Int(from)]
+    (:rest, :rested) => true
+    else => false
   }
 }
 
