@@ -6,7 +6,7 @@ import ./race {
 }
 import ./snow { Snow, has_melted }
 import ./valley { road_count }
-import ./weather { Forecast, Night, Wind, night_count }
+import ./weather { Forecast, Night, Wind }
 
 pub data Secret { night: Night, wind: Wind }
 
@@ -19,7 +19,6 @@ pub type Game {
   forecast: Forecast,
 }
   // Every night so far had the wind that was forecast.
-  claim @race.past_winds.size <= night_count
   claim every at, wind in @race.past_winds { wind == @forecast.wind(at + 1) }
 
   // The forecast is fixed at the start.
@@ -46,6 +45,9 @@ pub type Game {
   }
 
 pub fn Game.new(snow: Snow, forecast: Forecast, secret_nights: [Night; carter_count]) -> Game {
+  claim result.race == Race(snow)
+  claim result.forecast == forecast and result.secret_nights == secret_nights
+
   Game { race: Race(snow), secret_nights, forecast }
 }
 
@@ -96,6 +98,8 @@ pub fn Game.pass_night(edit self) -> Wind {
 
   claim result == @forecast.wind((old @race).day())
   claim has_melted(old @race.snow, @race.snow, result)
+  claim @race.sleds == old @race.sleds and @race.past_winds == old @race.past_winds + [result]
+  claim @race.turns_today == 0
 
   wind = @forecast.wind(@race.day())
   @race.pass_night(wind)

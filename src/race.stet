@@ -52,10 +52,35 @@ pub type Race {
   pub readonly past_winds: List<Wind> = [],
   pub readonly turns_today: Int where 0 <= it <= turns_per_day = 0,
 }
+  claim @past_winds.size <= night_count
+
+// How many turns a carter has had. The claims on `new`, `play` and `pass_night` show that this is a
+// true count: it starts at 0, and goes up by one just when that carter moves.
+pub spec fn turns_had(race: Race, carter: Carter) -> Int {
+  place_in_line = (Int(carter) - race.past_winds.size).floor_mod(4)
+  4 * race.past_winds.size + (race.turns_today + 3 - place_in_line) / 4
+}
+
+// Nobody ever gets two turns ahead of anyone, and the race ends just when all have had 28.
+pub proof fn turns_are_even(race: Race) {
+  claim every a: Carter {
+    every b: Carter { turns_had(race, a) <= turns_had(race, b) + 1 }
+  }
+
+  claim race.is_over() == every carter: Carter { turns_had(race, carter) == 28 }
+}
 
 fn Carter.first_sled(self) -> Sled { Sled { place: @woodlot, logs: full_load, delivered: 0 } }
 
 pub fn Race.new(snow: Snow) -> Race {
+  claim result.snow == snow and result.past_winds.is_empty() and result.mover() == :you
+
+  // Nobody has a head start.
+  claim every carter: Carter {
+    turns_had(result, carter) == 0
+      and result.sleds[Int(carter)] == Sled { place: carter.woodlot, logs: 5, delivered: 0 }
+  }
+
   var sleds = [Carter.you.first_sled(); carter_count]
   for at, carter in Carter.all { sleds[at] = carter.first_sled() }
   Race { snow, sleds }
@@ -153,6 +178,13 @@ pub fn Race.play(edit self, move: Move) -> Outcome {
   claim succeeds == is_allowed(old self, move)
   claim if fails { self == old self } else { has_played(old self, self, move) }
   claim if succeeds { is_true_report(result, old self, self, move) }
+
+  claim if succeeds {
+    every carter: Carter {
+      turns_had(self, carter)
+        == turns_had(old self, carter) + if carter == (old self).mover() { 1 } else { 0 }
+    }
+  }
 
   // A road with snow is always open to a sled at one of its ends.
   claim if move is :haul(road) {
@@ -268,6 +300,7 @@ pub fn Race.pass_night(edit self, wind: Wind) {
 
   claim has_melted(old @snow, @snow, wind)
   claim @sleds == old @sleds and @past_winds == old @past_winds + [wind]
+  claim every carter: Carter { turns_had(self, carter) == turns_had(old self, carter) }
 
   @snow.melt(wind)
   @past_winds.push(wind)
