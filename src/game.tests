@@ -1,3 +1,5 @@
+import ./valley { Road }
+
 test "the same seed deals the same game" (seed: Int) { expect Game.deal(seed) == Game.deal(seed) }
 
 test "each carter knows a different night" (seed: Int) {
@@ -17,4 +19,40 @@ test "whatever is played, the secrets come true and the week ends" (seed: Int) {
 
   expect turns == 4 * 28
   for secret in secrets { expect game.race.past_winds[secret.night - 1] == secret.wind }
+}
+
+const deal_count = 14_400
+
+// Dealing is most of these tests' work, so it's done once for all that a test looks at.
+fn many_deals() -> List<Game> { List.filled_by(deal_count, seed => Game.deal(seed)) }
+
+// Returns whether there are this many kinds of item, and the count of each is within five standard
+// deviations of an even share.
+fn is_even<K: Key + Copy>(items: [K], kinds: Int) -> Bool {
+  var counts = Map<K, Int>()
+  for item in items { counts.increment(item) }
+  share = F64(items.size) / F64(kinds)
+  counts.size == kinds and counts.all((_, count) => (F64(count) - share).abs() < 5.0 * share.sqrt())
+}
+
+test "every order of the winds, and every way to share out the secrets, is dealt about as often" {
+  games = many_deals()
+  expect is_even(games.map(game => game.forecast), 720)
+  expect is_even(games.map(game => game.secret_nights), 24)
+}
+
+test "neither a road nor who knows which night says anything about a night's wind" {
+  games = many_deals()
+  for night in 1..=6 {
+    expect is_even(games.map(game => (game.secret_nights, game.forecast.wind(night))), 24 * 6)
+    for road in Road.all {
+      // A road lies open to one of 3 sides, and a woodlot's has one of 2 depths.
+      layouts = if road.touches(:mill) { 3 } else { 6 }
+      pairs = games.map(game => {
+        (game.race.snow.depth(road), game.race.snow.exposure(road), game.forecast.wind(night))
+      })
+
+      expect is_even(pairs, layouts * 6)
+    }
+  }
 }

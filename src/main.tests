@@ -28,3 +28,30 @@ test "the end of the input quits, and the seed that's shown deals the same game"
 test "a seed has to be a number" with scenarios {
   with_tool(() => { expect run_command("--seed snow").exit_code == 2 })
 }
+
+// Returns the line of the first board that tells you your secret.
+fn secret_in(output: Str) -> Text {
+  copy (output.lines().first_where(line => line.starts_with("Your secret"))
+    else panic("it's shown"))
+}
+
+test "the weather differs from one fresh week to the next, and from one seed to the next"
+    with scenarios {
+  with_tool(() => {
+    var fresh = Set<Text>(), seeded = Set<Text>()
+    for seed in 0..30 {
+      fresh.add(secret_in(run_command("").stdout))
+      seeded.add(secret_in(run_command("--seed {seed}").stdout))
+    }
+
+    // There are 24 secrets, and 30 fair deals have about 17 of them.
+    expect fresh.size > 10 and seeded.size > 10
+  })
+}
+
+test "the seed isn't shown until the last line" with scenarios {
+  with_tool(() => {
+    output = run_command("--seed 987654321", input: "help\nlook\np k\nk\nquit\n").stdout
+    expect output.count("987654321") == 1 and output.ends_with("--seed 987654321\n")
+  })
+}

@@ -25,10 +25,12 @@ test "every woodlot starts with the same snow, and no one wind hits both its roa
   snow = Snow.fall(edit rng)
   for woodlot in [Place.aspen, Place.birch, Place.cedar, Place.elm] {
     roads = roads_at(woodlot)
-    expect roads.map(road => snow.depth(road)).sorted() == [shallow_start, deep_start]
+    expect roads.map(road => snow.depth(road)).sorted() == [7, 9]
     expect snow.exposure(roads[0]) != snow.exposure(roads[1])
   }
 
+  expect roads_at(:mill).all(road => snow.depth(road) == 9)
+  expect not snow.packed.has(true)
   for side in Side.all {
     expect roads_at(:mill).any(road => snow.exposure(road) == side)
   }

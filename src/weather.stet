@@ -31,9 +31,13 @@ pub fn Wind.melt(self, exposure: Side) -> Size {
 
 // The wind of every night. Nothing can change one once it's drawn.
 pub type Forecast { winds: [Wind; night_count] }
+  // Each wind blows once.
+  claim every wind in Wind.all { @winds.count_of(wind) == 1 }
 
 pub fn Forecast.of(winds: [Wind; night_count]) -> Forecast {
   require Wind.all.all(wind => winds.has(wind))
+
+  claim result.winds == winds
 
   Forecast { winds }
 }
