@@ -63,6 +63,11 @@ pub fn Game.deal(seed: Int) -> Game {
   Game(snow, forecast, secret_nights)
 }
 
+// The two have the same forecast, and the same carters were told the same nights.
+pub spec fn Game.is_same_week(self, other: Game) -> Bool {
+  @forecast == other.forecast and @secret_nights == other.secret_nights
+}
+
 pub fn Game.secret_night(self, carter: Carter) -> Night { @secret_nights[Int(carter)] }
 
 pub fn Game.view(self, carter: Carter) -> View {

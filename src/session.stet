@@ -3,6 +3,7 @@
 import ./board
 import ./command
 import ./game { Game }
+import ./history { Step, leads_to }
 import ./hunch { Hunch }
 import ./race { Move }
 import ./rival
@@ -14,9 +15,20 @@ pub type Session {
   game: Game,
   talk: Hunch,  // This is built from moves and past nights alone, and all the rivals share it.
   has_quit: Bool = false,
+  steps: ProofOnly<List<Step>> = proof_only([]),
+}
+  // The rivals know only their own forecast and what they can infer from moves, and they use both.
+  claim leads_to(@steps, @game, @talk)
+
+pub fn Session.new(seed: Int) -> Session {
+  claim result.is_players_turn()
+
+  Session { game: Game.deal(seed), talk: Hunch() }
 }
 
-pub fn Session.new(seed: Int) -> Session { Session { game: Game.deal(seed), talk: Hunch() } }
+pub spec fn Session.is_players_turn(self) -> Bool {
+  not @game.race.is_dusk() and @game.race.mover() == :you
+}
 
 pub fn Session.is_finished(self) -> Bool { @has_quit or @game.race.is_over() }
 
@@ -25,8 +37,12 @@ pub fn Session.look(self) -> List<Text> {
   board.draw(@game.view(:you), @game.secret_nights) + [story.prompt(@game.race.sled(:you))]
 }
 
-// Until the session is finished, it's the player's turn before and after each call.
 pub fn Session.answer(edit self, line: Str) -> List<Text> {
+  // What the player types only ever moves the player's own carter.
+  proved require @is_players_turn()
+
+  claim @is_finished() or @is_players_turn()
+
   here = @game.race.sled(:you).place
   order = command.parse(line, here) catch mistake { return [story.mistake(mistake, here)] }
   match order {
@@ -50,10 +66,15 @@ pub fn Session.answer(edit self, line: Str) -> List<Text> {
 
 // Makes the mover's move, and lets everyone read it. A refused move isn't seen.
 fn Session.play(edit self, move: Move) -> List<Text> {
+  proved require @game.race.mover() == :you
+    or move == rival.choose(@game.view(@game.race.mover()), @talk)
+
+  spec step = Step { game: @game, talk: @talk, event: :move(move) }
   before = copy @game.race
   carter = before.mover()
   outcome = @game.play(move)
   @talk = rival.read_move(@talk, before, @game.secret_night(carter), move)
+  @steps = proof_only(@steps + [step])
   is_detour = move is :haul(road) and route.is_detour(before, road)
   [story.turn(carter, outcome, is_detour, before.snow)]
 }
@@ -61,12 +82,17 @@ fn Session.play(edit self, move: Move) -> List<Text> {
 fn Session.pass_night(edit self) -> List<Text> {
   night = Night(@game.race.day())
   dusk = copy @game.race.snow
+  spec game_at_dusk = @game
   wind = @game.pass_night()
+  @steps =
+    proof_only(@steps + [Step { game: game_at_dusk, talk: @talk, event: :night(night, wind) }])
   @talk = @talk.given(night, wind)
   story.night(night, wind, dusk, @game.race.snow)
 }
 
 fn Session.play_until_player_can_choose(edit self) -> List<Text> {
+  claim @game.race.is_over() or @is_players_turn()
+
   var lines = List<Text>()
   while not @game.race.is_over() {
     if @game.race.is_dusk() { lines.append(@pass_night()) }

@@ -10,7 +10,7 @@ test "a line that isn't a legal move costs nothing" {
   before = copy session
   line = each("", "look", "help", "dance", "haul mill", "shovel inn inn", "pack kirk", "s k i")
   expect not session.answer(line).is_empty()
-  expect session == before
+  expect session.game == before.game and session.talk == before.talk and not session.has_quit
 }
 
 test "a move is followed by each rival's, and then the board" {

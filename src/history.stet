@@ -1,0 +1,46 @@
+// The ways that a session may go, step by step. It's only for proofs, and none of it is built.
+//
+// Every Session is proved to have such a history. So whatever its code does, the talk is built from
+// moves and past winds alone, and a rival's move from that talk and the rival's own View.
+import ./game { Game }
+import ./hunch { Hunch }
+import ./race { Move, has_played, is_allowed }
+import ./rival
+import ./snow { has_melted }
+import ./weather { Night, Wind }
+
+pub type Event = move(Move) | night(Night, Wind)
+
+// An event, with the game and the talk as they were just before it.
+pub data Step { game: Game, talk: Hunch, event: Event }
+
+// These steps lead from the start of a week, when nobody has heard anything, to this game and talk.
+pub spec fn leads_to(steps: [Step], game: Game, talk: Hunch) -> Bool {
+  if steps.is_empty() {
+    return game.race.past_winds.is_empty()
+      and game.race.turns_today == 0
+      and identical(talk, Hunch())
+  }
+
+  last = steps[steps.size - 1]
+  leads_to(steps[..steps.size - 1], last.game, last.talk) and is_fair(last, game, talk)
+}
+
+// The step follows the rules, and leaves this game and talk.
+spec fn is_fair(step: Step, game: Game, talk: Hunch) -> Bool {
+  before = step.game.race
+  mover = before.mover()
+  game.is_same_week(step.game) and match step.event {
+    :move(move) => is_allowed(before, move)
+      and has_played(before, game.race, move)
+      and (mover == :you or move == rival.choose(step.game.view(mover), step.talk))
+      and identical(talk, rival.read_move(step.talk, before, game.secret_nights[Int(mover)], move))
+    :night(night, wind) => before.is_dusk()
+      and night == before.past_winds.size + 1
+      and game.race.past_winds == before.past_winds + [wind]
+      and has_melted(before.snow, game.race.snow, wind)
+      and game.race.sleds == before.sleds
+      and game.race.turns_today == 0
+      and identical(talk, step.talk.given(night, wind))
+  }
+}
