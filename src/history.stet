@@ -7,6 +7,7 @@ import ./hunch { Hunch }
 import ./race { Move, has_played, is_allowed }
 import ./rival
 import ./snow { has_melted }
+import ./valley { Road }
 import ./weather { Night, Wind }
 
 pub type Event = move(Move) | night(Night, Wind)
@@ -42,5 +43,24 @@ spec fn is_fair(step: Step, game: Game, talk: Hunch) -> Bool {
       and game.race.sleds == before.sleds
       and game.race.turns_today == 0
       and identical(talk, step.talk.given(night, wind))
+  }
+}
+
+// `later` goes on from `earlier` with this move, and then with nothing that the player has a say
+// in.
+pub spec fn is_played_next(earlier: [Step], later: [Step], move: Move) -> Bool {
+  earlier.size < later.size
+    and earlier.is_prefix_of(later)
+    and later[earlier.size].event == :move(move)
+    and is_unprompted(later[..earlier.size + 1], later)
+}
+
+// `later` goes on from `earlier`, and only passes a turn of the player's if there's no way out.
+pub spec fn is_unprompted(earlier: [Step], later: [Step]) -> Bool {
+  earlier.is_prefix_of(later) and every at in earlier.size..later.size {
+    race = later[at].game.race
+    if later[at].event is :move(_) and race.mover() == :you {
+      every road: Road { not is_allowed(race, :haul(road)) }
+    }
   }
 }

@@ -3,9 +3,9 @@
 import ./board
 import ./command
 import ./game { Game }
-import ./history { Step, leads_to }
+import ./history { Step, is_played_next, is_unprompted, leads_to }
 import ./hunch { Hunch }
-import ./race { Move }
+import ./race { Move, is_allowed }
 import ./rival
 import ./route
 import ./story
@@ -42,6 +42,17 @@ pub fn Session.answer(edit self, line: Str) -> List<Text> {
   proved require @is_players_turn()
 
   claim @is_finished() or @is_players_turn()
+
+  // A legal move is played as it was typed, and any other line leaves all as it was, or quits.
+  claim if command.parse(line, (old @game.race).sled(:you).place) returns :play(move)
+      and is_allowed(old @game.race, move) {
+    is_played_next(old @steps, @steps, move)
+  } else {
+    identical(self, Session { ..old self, has_quit: @has_quit })
+  }
+
+  claim @has_quit
+    == (old @has_quit or command.parse(line, (old @game.race).sled(:you).place) returns :quit)
 
   here = @game.race.sled(:you).place
   order = command.parse(line, here) catch mistake { return [story.mistake(mistake, here)] }
@@ -92,9 +103,13 @@ fn Session.pass_night(edit self) -> List<Text> {
 
 fn Session.play_until_player_can_choose(edit self) -> List<Text> {
   claim @game.race.is_over() or @is_players_turn()
+  claim is_unprompted(old @steps, @steps)
 
+  spec earlier = @steps
   var lines = List<Text>()
   while not @game.race.is_over() {
+    invariant is_unprompted(earlier, @steps)
+
     if @game.race.is_dusk() { lines.append(@pass_night()) }
     carter = @game.race.mover()
     if carter != :you {
