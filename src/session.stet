@@ -1,5 +1,7 @@
 // One sitting of the game: it takes the player's lines, runs the rivals and the nights, and returns
 // the lines to print.
+part secrecy
+
 import ./board
 import ./command
 import ./game { Game }
@@ -75,10 +77,15 @@ pub fn Session.answer(edit self, line: Str) -> List<Text> {
   }
 }
 
+// A rival has no choice but the one that its own view and the talk lead to.
+spec fn Session.may_play(self, move: Move) -> Bool {
+  mover = @game.race.mover()
+  mover == :you or move == rival.choose(@game.view(mover), @talk)
+}
+
 // Makes the mover's move, and lets everyone read it. A refused move isn't seen.
 fn Session.play(edit self, move: Move) -> List<Text> {
-  proved require @game.race.mover() == :you
-    or move == rival.choose(@game.view(@game.race.mover()), @talk)
+  proved require @may_play(move)
 
   spec step = Step { game: @game, talk: @talk, event: :move(move) }
   before = copy @game.race

@@ -1,5 +1,6 @@
 import random
-import ./race { Carter }
+import ./game { Secret }
+import ./race { Carter, Race }
 import ./snow { Snow }
 import ./valley { Place }
 import ./weather { Forecast, Wind }
@@ -52,16 +53,71 @@ test "you're told when your rivals read something into your move" {
   ]
 }
 
-// Returns what's printed up to a night, while you rest, in a week with these winds.
-fn lines_before(night: Night, snow: Snow, winds: [Wind; 6], nights: [Night; 4]) -> List<Text> {
+test "a bluff takes hold, and changes what a rival does" {
+  var session = Session(5)
+  expect session.game.view(:you).secret == Secret { night: 3, wind: :west_breeze }
+
+  // This is what Oskar would do after the same moves, if he had missed yours.
+  var game = copy session.game
+  _ = game.play(:pack(:aspen_kirk))
+  marits_move = Move.shovel(:birch_ford, :birch_kirk)
+  talk = rival.read_move(Hunch(), game.race, game.secret_night(:marit), marits_move)
+  _ = game.play(marits_move)
+  expect rival.choose(game.view(:oskar), talk) == :pack(:cedar_ford)
+
+  expect session.answer("p k")[..4] == [
+    "You pack Aspen-Kirk (south).",
+    "  Heads turn. The talk is of an east wind on night 3 (61%).",
+    "Marit shovels 3 from Birch-Ford (east) onto Birch-Kirk (south).",
+    "Oskar shovels 3 from Cedar-Ford (east) onto Cedar-Tarn (south).",
+  ]
+}
+
+type Player = resting | busy
+
+// Returns a legal move as it's typed. A busy player takes the kinds of move in turn, and which one
+// of a kind depends only on what everyone can see.
+fn Player.next_line(self, race: Race) -> Text {
+  if self == :resting { return "rest" }
+  here = race.sled(:you).place
+  lines = race.legal_moves().map(move => match move {
+    :haul(road) => "haul {road.beyond(here).name}"
+    :pack(road) => "pack {road.beyond(here).name}"
+    :shovel(from, onto) => "shovel {from.beyond(here).name} {onto.beyond(here).name}"
+    :rest => "rest"
+  })
+
+  verb = ["pack", "haul", "shovel"][(race.day() + race.hour()) % 3]
+  of_kind = lines.filter(line => line.starts_with(verb))
+  if of_kind.is_empty() { "rest" } else { of_kind[race.day() % of_kind.size] }
+}
+
+// Returns what's printed up to a night, in a week with these winds.
+fn Player.lines_before(
+  self,
+  night: Night,
+  snow: Snow,
+  winds: [Wind; 6],
+  nights: [Night; 4],
+) -> List<Text> {
   var session = Session { game: Game(snow, Forecast.of(winds), nights), talk: Hunch() }
   var lines = session.look()
-  while session.game.race.day() <= night { lines.append(session.answer("rest")) }
+  while session.game.race.day() <= night {
+    // These take no time, and mustn't tell anything either.
+    for line in ["help", "look", "dance", "pack oslo", "shovel inn inn", "shovel kirk kirk"] {
+      lines.append(session.answer(line))
+    }
+
+    lines.append(session.answer(@next_line(session.game.race)))
+  }
+
   lines[..lines.find_where(line => line.starts_with("*** Night {night}")) else panic("it passed")]
 }
 
 // Nobody knows night 6, so swapping its wind with a carter's changes what only that carter knows.
 test "a secret shows in nothing but its own carter's moves, until it blows" {
+  set_time_limit(120s)
+  player = each(Player.all)
   var rng = random.new(each(1, 2)), winds = Wind.all
   snow = Snow.fall(edit rng)
   rng.shuffle(edit winds)
@@ -71,8 +127,14 @@ test "a secret shows in nothing but its own carter's moves, until it blows" {
   var swapped = copy winds
   swapped.swap(night - 1, 5)
 
-  one = lines_before(night, snow, winds, nights)
-  other = lines_before(night, snow, swapped, nights)
+  one = player.lines_before(night, snow, winds, nights)
+  other = player.lines_before(night, snow, swapped, nights)
+  if player == :busy {
+    for deed in ["You pack", "You shovel", "You haul|You take"] {
+      expect one.any(line => deed.split('|').any(opening => line.starts_with(opening)))
+    }
+  }
+
   if carter == :you {
     expect one != other
     expect without_your_secret(one) == without_your_secret(other)

@@ -1,0 +1,28 @@
+// Proofs that what's printed gives away no secret. Each compares two sessions, and nothing calls
+// them.
+part of session
+
+// The board shows nothing of the forecast but the player's own secret, and nothing of the talk.
+pub proof fn board_hides_other_secrets(a: Session, b: Session) {
+  require a.game.view(:you) == b.game.view(:you) and a.game.secret_nights == b.game.secret_nights
+
+  claim a.look() == b.look()
+}
+
+// What's printed of a move is the same whatever the forecast, and whatever the talk.
+pub fn move_hides_secrets(edit a: Session, edit b: Session, move: Move) -> Bool {
+  proved require a.game.race == b.game.race and a.may_play(move) and b.may_play(move)
+
+  claim result
+
+  (a.play(move) catch _ { [] }) == (b.play(move) catch _ { [] })
+}
+
+// What's printed of a night depends on no wind but the one that blew.
+pub fn night_hides_secrets(edit a: Session, edit b: Session) -> Bool {
+  proved require a.game.race == b.game.race
+
+  claim result
+
+  a.pass_night() == b.pass_night() or a.game.race.past_winds != b.game.race.past_winds
+}
