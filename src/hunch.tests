@@ -19,3 +19,15 @@ test "outlooks begin with tonight, and stop at the end of the week" {
   expect hunch.outlooks(6, 2).keys() == [[:east_breeze]]
   expect hunch.outlooks(7, 2).keys() == [[]]
 }
+
+test "hints multiply, bear on other nights, and outlast a night that passes" {
+  hint = Hunch().weighed(3, wind => if wind == :east_gale { 0.6 } else { 0.2 })
+  expect is_near(hint.chance(3, :east_gale), 3.0 / 8.0)
+  expect is_near(hint.side_chance(3, :east), 4.0 / 8.0)
+  expect is_near(hint.chance(2, :east_gale), 1.0 / 8.0)
+  expect is_near(hint.given(1, :west_gale).chance(3, :east_gale), 3.0 / 7.0)
+
+  twice = hint.weighed(3, wind => if wind == :east_gale { 0.6 } else { 0.2 })
+  expect is_near(twice.chance(3, :east_gale), 9.0 / 14.0)
+  expect is_near(twice.outlooks(3, 1).get([:east_gale]) else 0.0, 9.0 / 14.0)
+}

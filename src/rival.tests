@@ -45,6 +45,14 @@ test "a detour hints at the wind that it avoids" {
   expect 0.8 < read_move(talk, race, 5, :haul(:aspen_kirk)).chance(5, :east_gale) < 1.0
 }
 
+test "a whole week of the same bluff doesn't rule out the wind that will blow" {
+  (race, first_talk) = fork_at_dusk()
+  move = each(race.legal_moves())
+  var talk = first_talk
+  for _ in 0..28 { talk = read_move(talk, race, 5, move) }
+  expect talk.chance(5, :west_gale) > 0.0 and talk.chance(5, :east_gale) > 0.0
+}
+
 test "only a move that shifts the odds starts a rumor" {
   (race, talk) = fork_at_dusk()
   expect rumor(talk, read_move(talk, race, 5, :haul(:aspen_kirk)), 5)?.side == :east

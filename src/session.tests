@@ -21,6 +21,18 @@ test "a move is followed by each rival's, and then the board" {
   expect lines.has("Day 1 of 7, hour 2 of 4")
 }
 
+test "a haul is called a detour by where the sled was, and where it's bound" {
+  // The road by Kirk is 7 deep, and the others here are 9.
+  var session = Session(5)
+  told = ["kirk", "mill", "kirk", "aspen"].map(line => copy session.answer(line)[0])
+  expect told == [
+    "You take a detour to Kirk.",
+    "You haul to Mill, delivering 5 logs.",
+    "You take a detour to Kirk.",
+    "You haul to Aspen, loading up.",
+  ]
+}
+
 test "a stranded player's turns pass by themselves" {
   var session = Session(1), lines = List<Text>(), asked = 0
   while not session.is_finished() {
