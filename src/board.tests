@@ -45,6 +45,47 @@ test "the forecast says who knows tonight, and drops a secret that has blown" {
     == ["Gales to come: none. Breezes to come: west, south, east.", "Rut knows tonight's wind."]
 }
 
+test "each road shows its own depth and side, and each carter their own score" {
+  depths: [Size; road_count] = [1, 2, 3, 4, 5, 6, 7, 8, 9, 10, 11, 12]
+  var exposures = [Side.west; road_count]
+  for at in 0..road_count { exposures[at] = Side.all[at % 3] }
+  var race = Race(Snow.of(depths, exposures))
+  for road in [
+    Road.aspen_kirk,
+    :birch_ford,
+    :cedar_tarn,
+    :elm_inn,
+    :kirk_mill,
+    :ford_mill,
+    :tarn_mill,
+  ] {
+    _ = race.play(:haul(road))
+  }
+
+  expect draw(View { race, secret }, secret_nights)[2..11].join("\n") == """
+       Aspen --- 1w ---- Kirk ---- 3e ---- Birch            Delivered  Sled  Knows
+         |                 |                 |       You            1     0  night 3
+        2s                9e                4w       Marit          4     0  night 2
+         |                 |                 |       Oskar          5     0  night 5
+      Inn[R] --- 12e - Mill[YMO] - 10w --- Ford      Rut            0     5  night 4
+         |                 |                 |
+        8s                11s               5s
+         |                 |                 |
+        Elm ---- 7w ---- Tarn ---- 6e ---- Cedar
+    """
+}
+
+test "the last day has no night to forecast" {
+  var race = Race(Snow.of([9; road_count], [Side.south; road_count]))
+  for wind in Wind.all {
+    while not race.is_dusk() { _ = race.play(:rest) }
+    race.pass_night(wind)
+  }
+
+  expect forecast_lines(View { race, secret }, secret_nights)
+    == ["Tonight the thaw takes every road."]
+}
+
 test "a crowd and deep snow fit on the map anywhere" {
   place = each(Place.all)
   var race = Race(Snow.of([99; road_count], [Side.south; road_count]))

@@ -2,8 +2,8 @@ import random
 import ./game { Secret }
 import ./race { Carter, Race }
 import ./snow { Snow }
-import ./valley { Place }
-import ./weather { Forecast, Wind }
+import ./valley { Place, Road, road_count }
+import ./weather { Forecast, Side, Wind }
 
 test "a line that isn't a legal move costs nothing" {
   var session = Session(1)
@@ -12,6 +12,47 @@ test "a line that isn't a legal move costs nothing" {
   line = each("", "look", "help", "dance", "haul mill", "shovel inn inn", "pack kirk", "s k i")
   expect not session.answer(line).is_empty()
   expect session.game == before.game and session.talk == before.talk and not session.has_quit
+}
+
+test "a line that isn't a legal move is told why" {
+  var session = Session(1)
+  _ = session.answer("pack kirk")
+  (line, reply) = each(
+    ("dance", "Try haul, pack, shovel, rest, look, help or quit."),
+    ("shovel kirk", "Write it as: shovel FROM ONTO"),
+    ("haul oslo", "The places are Aspen, Kirk, Birch, Inn, Mill, Ford, Elm, Tarn, Cedar."),
+    ("aspen", "You're at Aspen. Name a road by its far end."),
+    ("mill", "No road runs from Aspen to Mill."),
+    ("s i i", "Shovel from one road onto a different one."),
+    ("s k i", "Aspen-Kirk is already packed hard until morning."),
+  )
+  expect session.answer(line) == [reply]
+}
+
+test "help gives the rules, and look gives the board" {
+  var session = Session(1)
+  expect session.answer("help")[0] == "LAST SLEDS BEFORE THE THAW"
+  expect session.answer("look")[0] == "Day 1 of 7, hour 1 of 4"
+}
+
+test "a night is told with its wind, and what it did to the roads" {
+  var depths: [Size; road_count] = [40; road_count], exposures = [Side.east; road_count]
+  for road in [Road.aspen_kirk, Road.aspen_inn] {
+    depths[Int(road)] = 5
+    exposures[Int(road)] = :west
+  }
+
+  var winds = Wind.all
+  winds.swap(0, 1)
+  game = Game(Snow.of(depths, exposures), Forecast.of(winds), [2, 3, 4, 5])
+  var session = Session { game, talk: Hunch() }, lines = List<Text>()
+  for line in ["pack kirk", "rest", "rest", "rest"] { lines = session.answer(line) }
+  expect lines.join("\n").contains("""
+    *** Night 1 brings a west gale. ***
+    Packing saved Aspen-Kirk.
+    Now bare: Aspen-Inn.
+    """)
+  expect session.answer("inn") == ["Aspen-Inn is bare. It's no use until snow is shoveled onto it."]
 }
 
 test "a move is followed by each rival's, and then the board" {

@@ -34,6 +34,15 @@ test "a night tells what packing saved and what has just gone bare" {
   ]
 }
 
+test "a night says nothing of a packed road that was sheltered, or one that was bare already" {
+  var dusk = even_snow(3)
+  _ = dusk.shovel(:kirk_mill, :inn_mill)
+  dusk.pack(:elm_inn)
+  var dawn = copy dusk
+  dawn.melt(:east_breeze)
+  expect night(1, :east_breeze, dusk, dawn) == ["", "*** Night 1 brings an east breeze. ***", ""]
+}
+
 test "logs on a sled don't win, and a tie is shared" {
   var race = Race(even_snow(5))
   expect ending(race).last() == "You, Marit, Oskar and Rut share the win."
