@@ -4,7 +4,7 @@
 // moves and past winds alone, and a rival's move from that talk and the rival's own View.
 import ./game { Game }
 import ./hunch { Hunch }
-import ./race { Move, has_played, is_allowed }
+import ./race { Move, Race, has_played, is_allowed }
 import ./rival
 import ./snow { has_melted }
 import ./valley { Road }
@@ -18,9 +18,7 @@ pub data Step { game: Game, talk: Hunch, event: Event }
 // These steps lead from the start of a week, when nobody has heard anything, to this game and talk.
 pub spec fn leads_to(steps: [Step], game: Game, talk: Hunch) -> Bool {
   if steps.is_empty() {
-    return game.race.past_winds.is_empty()
-      and game.race.turns_today == 0
-      and identical(talk, Hunch())
+    return game.race == Race(game.race.snow) and identical(talk, Hunch())
   }
 
   last = steps[steps.size - 1]

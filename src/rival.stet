@@ -3,7 +3,7 @@
 import ./game { View }
 import ./hunch { Hunch }
 import ./plan
-import ./race { Move, Race }
+import ./race { Move, Race, is_allowed }
 import ./route
 import ./weather { Night, Side, Wind }
 
@@ -72,6 +72,8 @@ fn Options.likelihood(self, move: Move, hunch: Hunch) -> F64 {
 
 // Chooses a move from the mover's own view, and `talk`, which is what anyone could have worked out.
 pub fn choose(view: View, talk: Hunch) -> Move {
+  claim is_allowed(view.race, result)
+
   hunch = talk.given(view.secret.night, view.secret.wind)
   Options(view.race, hunch).best(hunch)
 }
