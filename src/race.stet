@@ -142,7 +142,6 @@ pub fn Race.legal_moves(self) -> List<Move> {
 
     moves.append([:haul(road), :pack(road)])
     for next, onto in roads {
-      invariant has_moves(moves, roads[..at], roads)
       invariant has_moves(moves, [road], roads[..next])
 
       moves.push(:shovel(road, onto))
@@ -156,8 +155,6 @@ pub fn Race.legal_moves(self) -> List<Move> {
   prove has_moves(moves, roads, roads)
   prove every move: Move {
     if is_allowed(self, move) { moves.has(move) }
-  } by {
-    cases move
   }
 
   moves.filter(move => @refusal(move) is none)

@@ -112,11 +112,8 @@ fn Session.play_until_player_can_choose(edit self) -> List<Text> {
   claim @game.race.is_over() or @is_players_turn()
   claim is_unprompted(old @steps, @steps)
 
-  spec earlier = @steps
   var lines = List<Text>()
   while not @game.race.is_over() {
-    invariant is_unprompted(earlier, @steps)
-
     if @game.race.is_dusk() { lines.append(@pass_night()) }
     carter = @game.race.mover()
     if carter != :you {
