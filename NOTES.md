@@ -10,8 +10,9 @@
 1. A sled never travels a bare road.
 2. Shoveling moves snow without creating or losing any.
 3. Each night's melt follows the forecast that was fixed at the start, and the night that I was told
-   about comes true.
-4. My rivals know only their own forecast, and what they can infer from moves.
+   about comes true. Any order of the winds is as likely as another.
+4. My rivals know only their own forecast, and what they can infer from moves. They act on both, and
+   I learn their secrets only from their moves.
 5. Only logs that were delivered to the mill count.
 6. A mistyped or refused move costs me nothing, and everyone gets the same number of turns.
 

@@ -47,21 +47,53 @@ other move, they ask which wind would have made it sensible. You're told when th
 so you can see a bluff take hold.
 
 ## What's proved
-- A sled only moves on its own carter's turn, along one road that has snow. A road with snow is always
-  open to a sled at its end.
-- No move changes the total of snow, and no night adds to it. A shovel moves exactly 3, or what's left.
-- The forecast never changes. Each night has the wind that was forecast, which is the one that its
-  carter was told, and melts each road by the amounts above.
-- What a carter is shown is the same whatever the winds that they weren't told and that haven't blown.
+The race:
+- A sled only moves when its own carter hauls, along one road that has snow. A road with snow is
+  always open to a sled at its end.
+- A move is allowed just when its roads are within reach, a haul's road has snow, and a road to be
+  packed or dug has loose snow. A shovel needs two different roads.
+- No move changes the total of snow, and no night adds to it. A shovel moves exactly 3, or what's
+  left, and changes no other road.
+- Only packing makes a road packed. It then stays packed until morning, and loses no snow till then.
+- The forecast has each wind once, and never changes. Each night has the wind that was forecast, which
+  is the one that its carter was told, and melts each road by the amounts above.
 - Logs only come aboard at the carter's own woodlot. A score only grows at the mill, by the logs that
   the snow bore there, and the winners are those with the highest score.
-- A refused move changes nothing in the game.
+- Everyone starts at home with 5 logs and no score. Nobody gets two turns ahead, and the race ends
+  just when all have had 28.
+
+A whole session, whatever you type (src/history.stet spells it out):
+- The game changes only by those moves and nights.
+- The talk starts blank, and changes only by reading each move that's played and each wind that blows.
+  No secret ever goes into it.
+- Each rival's move is legal, and is chosen from that talk and the rival's own view. A view is the
+  same whatever the winds that its carter wasn't told and that haven't blown.
+- A line that's read as a legal move is played, for your carter. Any other line changes nothing in
+  the game or the talk. Your turn only passes by itself if you're stranded.
+- The board gives away no wind but your own secret and those that blew. The line that tells of a move
+  depends on nothing hidden, and the news of a night only on the wind that blew.
+
+## Where the proofs stop
+- They say what a rival is given, and not that it makes good use of it.
+- They start from the command that a line was read as, and end before the words. What a move reports
+  is proved to be what happened, but putting that into a sentence is only tested.
+- They hold for any deal, so they don't say that the weather is hard to guess. Anyone who has the seed
+  can know it all.
+- They cover calls that return. They don't show that the program never panics, or that the rivals
+  finish thinking.
 
 ## What's only tested
-- That each rival is handed its own view and no other, and that the shared talk comes from moves
-  alone. The tests swap a hidden wind and compare whole sessions.
-- How the rivals choose moves and read hints, and that their hints beat a blind guess.
-- That everyone gets 28 turns, that the valley starts fair, and when packing and shoveling are allowed.
-- Reading commands, and all that's printed.
+- That the deal is fair. Over 14,400 seeds, every order of the winds and every sharing of the secrets
+  comes up about as often, and neither that sharing nor any one road hints at a night's wind. Each
+  woodlot starts with the same snow.
+- That the rest of what's printed, such as rumors and refusals, keeps secrets too. The tests swap a
+  hidden wind and compare whole sessions, with a player who rests and one who packs, hauls and shovels.
+- How the rivals choose moves and read hints, that their hints beat a blind guess, and that a bluff
+  can change a move.
+- Which hauls are detours, against a plain model.
+- Who goes first after day 1, which reason a refusal gives, reading commands, and the words that are
+  printed.
 
-That moves and nights come in the right order is checked on every call.
+## What's checked at run time
+A call panics if a move comes at dusk, if a night comes early or after the last day, if a forecast
+lacks a wind, or if a wind blows that the talk had ruled out. No test of a session gets there.
