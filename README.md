@@ -65,7 +65,7 @@ The race:
 A whole session, whatever you type (src/history.stet spells it out):
 - The game changes only by those moves and nights.
 - The talk starts blank, and changes only by reading each move that's played and each wind that blows.
-  No secret ever goes into it.
+  So a secret can reach it early only through its carter's moves.
 - Each rival's move is legal, and is chosen from that talk and the rival's own view. A view is the
   same whatever the winds that its carter wasn't told and that haven't blown.
 - A line that's read as a legal move is played, for your carter. Any other line changes nothing in

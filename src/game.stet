@@ -71,6 +71,7 @@ pub spec fn Game.is_same_week(self, other: Game) -> Bool {
 pub fn Game.secret_night(self, carter: Carter) -> Night { @secret_nights[Int(carter)] }
 
 pub fn Game.view(self, carter: Carter) -> View {
+  claim result.race == @race
   claim result.secret.night == @secret_nights[Int(carter)]
   claim result.secret.wind == @forecast.wind(result.secret.night)
 
