@@ -49,6 +49,16 @@ test "the weather differs from one fresh week to the next, and from one seed to 
   })
 }
 
+// Starts a fresh week and quits. Returns the seed that's shown.
+fn fresh_seed() -> Int {
+  run_command("").stdout.words().last()?.to_int() else panic("the seed comes last")
+}
+
+// A billion seeds can be tried against the first board in under a minute.
+test "a fresh week can't be found by trying the first billion seeds" with scenarios {
+  with_tool(() => { expect fresh_seed() >= 1_000_000_000 })
+}
+
 test "the seed isn't shown until the last line" with scenarios {
   with_tool(() => {
     output = run_command("--seed 987654321", input: "help\nlook\np k\nk\nquit\n").stdout
