@@ -2,6 +2,15 @@ import ./valley { Road }
 
 test "the same seed deals the same game" (seed: Int) { expect Game.deal(seed) == Game.deal(seed) }
 
+test "every bit of the seed has a say in the weather" {
+  bit = each(0..63)
+  var rng = random.new(bit)
+  seeds = List.filled_by(20, _ => rng.below(Int.max_value()))
+
+  // Two deals have the same forecast once in 720 times.
+  expect seeds.count(seed => Game.deal(seed).forecast == Game.deal(seed ^ (1 << bit)).forecast) <= 2
+}
+
 test "each carter knows a different night" (seed: Int) {
   expect Game.deal(seed).secret_nights.sorted() == [2, 3, 4, 5]
 }

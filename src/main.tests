@@ -59,6 +59,18 @@ test "a fresh week can't be found by trying the first billion seeds" with scenar
   with_tool(() => { expect fresh_seed() >= 1_000_000_000 })
 }
 
+// There are about 2^34 deals. With 2^63 seeds, each deal has so many that a search for those that
+// fit the board says nothing of the weather. game.tests checks that the deal uses all these bits.
+test "each of a fresh seed's 63 bits is a toss-up" with scenarios {
+  with_tool(() => {
+    seeds = List.filled_by(100, _ => fresh_seed())
+    for bit in 0..63 {
+      // That's five standard deviations either way.
+      expect 25 <= seeds.count(seed => (seed >> bit) & 1 == 1) <= 75
+    }
+  })
+}
+
 test "the seed isn't shown until the last line" with scenarios {
   with_tool(() => {
     output = run_command("--seed 987654321", input: "help\nlook\np k\nk\nquit\n").stdout
