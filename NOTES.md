@@ -33,3 +33,4 @@
 - Carters who tie for the most logs share the win.
 - Commands ignore case, and any word may be cut short. An empty line shows the board again.
 - The end of the input quits. The seed is shown only at the end, since it gives away the forecast.
+  A fresh one has up to 19 digits, so that it can't be worked out from the board.

@@ -86,6 +86,8 @@ A whole session, whatever you type (src/history.stet spells it out):
 - That the deal is fair. Over 14,400 seeds, every order of the winds and every sharing of the secrets
   comes up about as often, and neither that sharing nor any one road hints at a night's wind. Each
   woodlot starts with the same snow.
+- That a fresh week can't be found by trying seeds. Its seed has 63 random bits, and each has a say in
+  the weather.
 - That the rest of what's printed, such as rumors and refusals, keeps secrets too. The tests swap a
   hidden wind and compare whole sessions, with a player who rests and one who packs, hauls and shovels.
 - How the rivals choose moves and read hints, that their hints beat a blind guess, and that a bluff

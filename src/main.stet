@@ -13,8 +13,8 @@ data Options {
 
 Options is cli.Cli { seed as "--seed N" }
 
-// A fresh game's seed is short enough to type again.
-const fresh_seeds = 1_000_000_000
+// With few seeds, a player could try them all against the board, and so learn the forecast.
+const fresh_seeds = Int.max_value()
 
 fn print_lines(lines: [Text]) {
   for line in lines { Console.print(line) }
