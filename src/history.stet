@@ -44,11 +44,12 @@ spec fn is_fair(step: Step, game: Game, talk: Hunch) -> Bool {
   }
 }
 
-// `later` goes on from `earlier` with this move, and then with nothing that the player has a say
-// in.
-pub spec fn is_played_next(earlier: [Step], later: [Step], move: Move) -> Bool {
+// `later` goes on from `earlier` with this move in this game, and then with nothing that the player
+// has a say in.
+pub spec fn is_played_next(earlier: [Step], later: [Step], game: Game, move: Move) -> Bool {
   earlier.size < later.size
     and earlier.is_prefix_of(later)
+    and later[earlier.size].game == game
     and later[earlier.size].event == :move(move)
     and is_unprompted(later[..earlier.size + 1], later)
 }

@@ -22,6 +22,9 @@ pub type Session {
   // The rivals know only their own forecast and what they can infer from moves, and they use both.
   claim leads_to(@steps, @game, @talk)
 
+  // The week that was dealt is the one that's played, even before its history has a first step.
+  claim every method { @game.is_same_week(old @game) }
+
 pub fn Session.new(seed: Int) -> Session {
   claim result.is_players_turn()
 
@@ -48,7 +51,7 @@ pub fn Session.answer(edit self, line: Str) -> List<Text> {
   // A legal move is played as it was typed, and any other line leaves all as it was, or quits.
   claim if command.parse(line, (old @game.race).sled(:you).place) returns :play(move)
       and is_allowed(old @game.race, move) {
-    is_played_next(old @steps, @steps, move)
+    is_played_next(old @steps, @steps, old @game, move)
   } else {
     identical(self, Session { ..old self, has_quit: @has_quit })
   }
