@@ -50,3 +50,8 @@ pub fn Forecast.draw(edit rng: random.Rng) -> Forecast {
 }
 
 pub fn Forecast.wind(self, night: Night) -> Wind { @winds[night - 1] }
+
+// No wind blows on two nights, so each of the six blows on one.
+pub proof fn no_wind_blows_twice(forecast: Forecast, a: Night, b: Night) {
+  claim (forecast.wind(a) == forecast.wind(b)) == (a == b)
+}
