@@ -63,7 +63,7 @@ The race:
   just when all have had 28.
 
 A whole session, whatever you type (src/history.stet spells it out):
-- The game changes only by those moves and nights.
+- The game changes only by those moves and nights. It's finished just when you quit or the race ends.
 - The talk starts blank, and changes only by reading each move that's played and each wind that blows.
   So a secret can reach it early only through its carter's moves.
 - Each rival's move is legal, and is chosen from that talk and the rival's own view. A view is the

@@ -7,7 +7,7 @@ import ./command
 import ./game { Game }
 import ./history { Step, is_played_next, is_unprompted, leads_to }
 import ./hunch { Hunch }
-import ./race { Move, is_allowed }
+import ./race { Carter, Move, is_allowed, turns_had }
 import ./rival
 import ./route
 import ./story
@@ -26,7 +26,7 @@ pub type Session {
   claim every method { @game.is_same_week(old @game) }
 
 pub fn Session.new(seed: Int) -> Session {
-  claim result.is_players_turn()
+  claim result.is_players_turn() and not result.is_finished()
 
   Session { game: Game.deal(seed), talk: Hunch() }
 }
@@ -35,7 +35,12 @@ pub spec fn Session.is_players_turn(self) -> Bool {
   not @game.race.is_dusk() and @game.race.mover() == :you
 }
 
-pub fn Session.is_finished(self) -> Bool { @has_quit or @game.race.is_over() }
+pub fn Session.is_finished(self) -> Bool {
+  // Only quitting ends a session before everyone has had their last turn.
+  claim result == (@has_quit or every carter: Carter { turns_had(@game.race, carter) == 28 })
+
+  @has_quit or @game.race.is_over()
+}
 
 // Returns what to show before the player's move.
 pub fn Session.look(self) -> List<Text> {
