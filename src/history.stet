@@ -15,10 +15,12 @@ pub type Event = move(Move) | night(Night, Wind)
 // An event, with the game and the talk as they were just before it.
 pub data Step { game: Game, talk: Hunch, event: Event }
 
-// These steps lead from the start of a week, when nobody has heard anything, to this game and talk.
+// These steps lead from the start of a week, when nobody has packed or heard anything, to this game
+// and talk.
 pub spec fn leads_to(steps: [Step], game: Game, talk: Hunch) -> Bool {
   if steps.is_empty() {
-    return game.race == Race(game.race.snow) and identical(talk, Hunch())
+    snow = game.race.snow
+    return game.race == Race(snow) and not snow.packed.has(true) and identical(talk, Hunch())
   }
 
   last = steps[steps.size - 1]
