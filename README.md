@@ -43,8 +43,8 @@ A breeze melts 3 and a gale 5 from the roads that lie open to it, and either mel
 A breeze and a gale each blow once from the west, the south and the east.
 
 Watch what the carter who knows tonight's wind packs. Your rivals watch you too: after each detour or
-other move, they ask which wind would have made it sensible. You're told when that sets them talking,
-so you can see a bluff take hold.
+other move, they ask which wind would have made it sensible. You're told when that makes their best
+guess much likelier, so you can see a bluff take hold.
 
 ## What's proved
 The race:
@@ -95,6 +95,7 @@ A whole session, whatever you type (src/history.stet spells it out):
 - Which hauls are detours, against a plain model.
 - Who goes first after day 1, which reason a refusal gives, reading commands, and the words that are
   printed.
+- That the program plays one session to its end, gives it each line and prints each answer.
 
 ## What's checked at run time
 A call panics if a move comes at dusk, if a night comes early or after the last day, if a forecast
