@@ -1,19 +1,7 @@
 # Notes
 
 ## Open questions about the spec
-- It doesn't say how many people play. One person races three computer carters, since a secret
-  forecast can't be kept on a shared terminal.
-- It doesn't say what a load is worth. A load counts for the logs that reach the mill, and thin snow
-  spills logs, so that a road's depth matters before it's bare.
-- Should every large shift in the talk be told? Only a rise in the likeliest side is, so a bluff that
-  lifts the south from 13% to 49%, behind the east at 51%, passes in silence. The alternative is to
-  tell of any side that rises, even one that the rivals still doubt.
-- How far ahead should rivals think? They weigh the next two nights' winds, so they use or read a later
-  secret only as a wind that won't blow sooner. Heaping snow on a south road on day 1 can thus start
-  talk of a south wind on night 5. The alternative is to plan for that night too, which is slower.
-- Must the four woodlots be equally good? Rivals settle equal moves by a fixed order of the roads,
-  and that favors some. With a computer in every seat, Rut won or shared 36% of 3,000 games, you and
-  Oskar 30% each, and Marit 25%. The alternative is to draw lots, which changes every seed's game.
+None.
 
 ## Rules that must always hold
 1. A sled never travels a bare road.
@@ -24,6 +12,11 @@
    I learn their secrets only from their moves.
 5. Only logs that were delivered to the mill count.
 6. A mistyped or refused move costs me nothing, and everyone gets the same number of turns.
+7. If nobody touches the snow again that day, the morning's roads are just as `dawn` gave them for the
+   wind that blew. That wind is never one that was shown at 0% or left out.
+8. `weather`, `dawn` and the warning rest only on my own secret and on what everyone saw.
+9. Asking takes no time and tells my rivals nothing. The same seed and moves give the same race,
+   whatever I ask.
 
 ## Other rules
 - You move first on day 1, and each day the next carter does.
@@ -38,9 +31,22 @@
 - If every road at your place is bare, your turns pass by themselves until a rival shovels one open.
 - A haul is called a detour if another road would reach the sled's goal sooner, or as soon over deeper
   snow. The goal is the mill for a sled with logs, and home for an empty one.
-- The percentage in "the talk" uses only what everyone saw. Each rival adds its own secret to that.
+- Rivals weigh the next two nights' winds, so they use or read a later secret only as a wind that won't
+  blow sooner. They settle equal moves by a fixed order of the roads.
+- The percentage in "the talk" uses only what everyone saw. Each rival adds its own secret to that, and
+  your odds add yours.
+- Percentages are rounded to the nearest whole one, but 0% is only for the impossible and 100% only for
+  the certain. They needn't add up to 100.
 - You hear the talk only after your own move, and about your own night, if the move raised the chance
   of the side that's now likeliest by 8 points or more.
+- A rival's hint is a move that passes the same test for that rival's night. `weather` shows the last
+  one until that night has passed, even if its side has since been ruled out.
+- `dawn` has a row for each road with snow, and a column for each wind that your odds allow tonight.
+  You're cut off from a place if no way over snow leads there from your sled, even if that way is
+  already lost. You're never cut off from the place where you stand.
+- A mistyped or refused move after `dawn` gets the answer that it would get alone, even on day 7. Any
+  other command there gets `Write it as: dawn [MOVE]`, whatever words follow it.
+- Day 7 has no warning, and `weather` and `dawn` give the line about the thaw in place of their tables.
 - A night's news says that packing saved a road only if the road lay open to that wind.
 - Carters who tie for the most logs share the win.
 - Commands ignore case, and any word may be cut short. An empty line shows the board again.
