@@ -5,6 +5,8 @@ import ./weather { Night, Side, Wind }
 type Week { winds: List<Wind>, weight: F64 }
 pub type Hunch { weeks: List<Week> }
 
+pub type Percent = Int where 0 <= it <= 100
+
 // Every order is equally likely.
 pub fn Hunch.new() -> Hunch {
   var weeks: List<Week> = [Week { winds: [], weight: 1.0 }]
@@ -46,6 +48,23 @@ pub fn Hunch.chance(self, night: Night, wind: Wind) -> F64 {
 
 pub fn Hunch.side_chance(self, night: Night, side: Side) -> F64 {
   Wind.all.sum(wind => if wind.side == side { @chance(night, wind) } else { 0.0 })
+}
+
+// Returns whether the wind may still blow on this night, however unlikely that is.
+pub fn Hunch.allows(self, night: Night, wind: Wind) -> Bool {
+  @weeks.any(week => week.winds[night - 1] == wind)
+}
+
+// Returns the chance that the night brings one of these winds, as the player is told it.
+pub fn Hunch.percent(self, night: Night, winds: [Wind]) -> Percent {
+  // A float can round a near certainty to 1, or a certainty to less, so it doesn't decide the ends.
+  if not winds.any(wind => @allows(night, wind)) { return 0 }
+  if Wind.all.all(wind => winds.has(wind) or not @allows(night, wind)) { return 100 }
+  (100.0 * winds.sum(wind => @chance(night, wind))).round().to_int_clamped(1, 99)
+}
+
+pub fn Hunch.side_percent(self, night: Night, side: Side) -> Percent {
+  @percent(night, Wind.all.filter(wind => wind.side == side))
 }
 
 // Returns the chance of each possible run of winds over the `nights` nights that follow the start

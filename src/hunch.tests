@@ -31,3 +31,26 @@ test "hints multiply, bear on other nights, and outlast a night that passes" {
   expect is_near(twice.chance(3, :east_gale), 9.0 / 14.0)
   expect is_near(twice.outlooks(3, 1).get([:east_gale]) else 0.0, 9.0 / 14.0)
 }
+
+// Only the two gales from the west and the east are left for night 5, and the west's has this
+// share.
+fn west_gale_at(share: F64) -> Hunch {
+  var hunch = Hunch()
+  for at, wind in [Wind.west_breeze, Wind.south_breeze, Wind.south_gale, Wind.east_breeze] {
+    hunch = hunch.given(at + 1, wind)
+  }
+
+  hunch.weighed(5, wind => if wind == :west_gale { share } else { 1.0 - share })
+}
+
+test "a percentage is the nearest whole one, short of 0 and 100" {
+  (share, west, east) = each((0.617, 62, 38), (0.014, 1, 99), (0.004, 1, 99), (1e-40, 1, 99))
+  expect west_gale_at(share).percent(5, [:west_gale]) == west
+  expect west_gale_at(share).side_percent(5, :east) == east
+}
+
+test "0% is for the impossible, and 100% for the certain" {
+  hunch = west_gale_at(each(0.3, 1e-40))
+  expect hunch.percent(5, []) == 0 and hunch.side_percent(5, :south) == 0
+  expect hunch.percent(5, [:west_gale, :east_gale]) == 100 and hunch.side_percent(3, :south) == 100
+}

@@ -1,7 +1,7 @@
 // How a computer carter chooses a move, and reads the moves of others. Nothing here is ever given a
 // Game, so nothing here can look at the forecast.
 import ./game { View }
-import ./hunch { Hunch }
+import ./hunch { Hunch, Percent }
 import ./plan
 import ./race { Move, Race, is_allowed }
 import ./route
@@ -86,7 +86,7 @@ pub fn read_move(talk: Hunch, race: Race, night: Night, move: Move) -> Hunch {
   talk.weighed(night, wind => options.likelihood(move, talk.given(night, wind)))
 }
 
-pub data Rumor { night: Night, side: Side, chance: F64 }
+pub data Rumor { night: Night, side: Side, percent: Percent }
 
 // Returns the side that the night's wind is thought likeliest to come from, if a move has just
 // raised its chance by enough to remark on.
@@ -94,5 +94,5 @@ pub fn rumor(before: Hunch, after: Hunch, night: Night) -> Rumor? {
   side = try Side.all.max_by(side => after.side_chance(night, side))
   chance = after.side_chance(night, side)
   if chance - before.side_chance(night, side) < remarkable_rise { return none }
-  Rumor { night, side, chance }
+  Rumor { night, side, percent: after.side_percent(night, side) }
 }

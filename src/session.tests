@@ -106,6 +106,18 @@ test "you're told when your rivals read something into your move" {
   ]
 }
 
+// Returns the session with this seed, after these lines, which have commas between them.
+fn after(seed: Int, lines: Str) -> Session {
+  var session = Session(seed)
+  for line in lines.split(',') { _ = session.answer(line) }
+  session
+}
+
+test "talk that's nearly sure isn't called certain" {
+  var session = after(285, "i, m, i, a")
+  expect session.answer("i")[1] == "  Heads turn. The talk is of a west wind on night 2 (99%)."
+}
+
 test "a bluff takes hold, and changes what a rival does" {
   var session = Session(5)
   expect session.game.view(:you).secret == Secret { night: 3, wind: :west_breeze }

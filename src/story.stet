@@ -75,7 +75,7 @@ fn article(side: Side) -> Str {
 
 pub fn rumor(rumor: Rumor) -> Text {
   wind = "{article(rumor.side)} {rumor.side} wind on night {rumor.night}"
-  "  Heads turn. The talk is of {wind} ({(100.0 * rumor.chance).to_fixed(0)}%)."
+  "  Heads turn. The talk is of {wind} ({rumor.percent}%)."
 }
 
 pub fn stranded(place: Place) -> Text {

@@ -53,5 +53,5 @@ test "logs on a sled don't win, and a tie is shared" {
   expect ending(race).last() == "Marit wins!"
 }
 
-expect rumor(Rumor { night: 4, side: :east, chance: 0.617 })
+expect rumor(Rumor { night: 4, side: :east, percent: 62 })
   == "  Heads turn. The talk is of an east wind on night 4 (62%)."
