@@ -37,7 +37,10 @@ bare ones with dots, and carters by their initials. Name a road by the place at 
 | `pack kirk` | `p k` | Keep that road from melting tonight, and from being dug. |
 | `shovel inn kirk` | `s i k` | Move up to 3 snow from the road to Inn onto the road to Kirk. |
 | `rest` | `r` | Let the hour pass. |
-| `look`, `help`, `quit` | `l`, `?`, `q` | These take no time. |
+| `weather` | `w` | See your odds of each wind on each night to come. |
+| `look`, `help`, `quit` | `l`, `?`, `q` | See the board or the rules, or stop. |
+
+Only hauling, packing, shoveling and resting take time.
 
 A breeze melts 3 and a gale 5 from the roads that lie open to it, and either melts 1 from the rest.
 A breeze and a gale each blow once from the west, the south and the east.
@@ -45,6 +48,9 @@ A breeze and a gale each blow once from the west, the south and the east.
 Watch what the carter who knows tonight's wind packs. Your rivals watch you too: after each detour or
 other move, they ask which wind would have made it sensible. You're told when that makes their best
 guess much likelier, so you can see a bluff take hold.
+
+What anyone could work out that way is *the talk*, and *your odds* are the talk with your own secret
+added. `weather` shows your odds, and what the talk alone makes of your night.
 
 ## What's proved
 The race:

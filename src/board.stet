@@ -9,6 +9,8 @@ import ./weather { Night, Wind }
 const map_width = 49
 const map_height = 9
 
+pub const thaw_line = "Tonight the thaw takes every road."
+
 type Canvas { rows: List<List<u8>> }
 
 fn Canvas.write_centered(edit self, row: Int, column: Int, text: Str) {
@@ -74,7 +76,7 @@ fn sides(winds: [Wind]) -> Text {
 
 fn forecast_lines(view: View, secret_nights: [Night]) -> List<Text> {
   day = view.race.day()
-  if day == day_count { return ["Tonight the thaw takes every road."] }
+  if day == day_count { return [thaw_line] }
 
   Secret { night, wind } = view.secret
   to_come = Wind.all.filter(other => not view.race.past_winds.has(other))

@@ -2,7 +2,7 @@
 import ./race { Move }
 import ./valley { Place, Road, road_between }
 
-pub type Command = play(Move) | look | help | quit
+pub type Command = play(Move) | weather | look | help | quit
 
 pub type Mistake = not_a_command | wrong_places(Verb) | not_a_place | no_road_to(Place)
 
@@ -12,6 +12,7 @@ pub table Verb | usage: Str {
   pack         | "pack PLACE"
   shovel       | "shovel FROM ONTO"
   rest         | "rest"
+  weather      | "weather"
   look         | "look"
   help         | "help"
   quit         | "quit"
@@ -43,6 +44,7 @@ pub fn parse(line: Str, here: Place) -> Command {
     (:pack, [to]) => :play(:pack(road_named(to, here)))
     (:shovel, [from, onto]) => :play(:shovel(road_named(from, here), road_named(onto, here)))
     (:rest, []) => :play(:rest)
+    (:weather, []) => :weather
     (:look, []) => :look
     (:help, []) => :help
     (:quit, []) => :quit

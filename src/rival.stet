@@ -70,11 +70,16 @@ fn Options.likelihood(self, move: Move, hunch: Hunch) -> F64 {
   (1.0 - bluff_share) * in_earnest + bluff_share / F64(@moves.size)
 }
 
+// Returns a carter's own odds, which are the talk with that carter's secret added.
+pub fn own_odds(view: View, talk: Hunch) -> Hunch {
+  talk.given(view.secret.night, view.secret.wind)
+}
+
 // Chooses a move from the mover's own view, and `talk`, which is what anyone could have worked out.
 pub fn choose(view: View, talk: Hunch) -> Move {
   claim is_allowed(view.race, result)
 
-  hunch = talk.given(view.secret.night, view.secret.wind)
+  hunch = own_odds(view, talk)
   Options(view.race, hunch).best(hunch)
 }
 

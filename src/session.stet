@@ -7,6 +7,7 @@ import ./command
 import ./game { Game }
 import ./history { Step, is_played_next, is_unprompted, leads_to }
 import ./hunch { Hunch }
+import ./outlook
 import ./race { Carter, Move, is_allowed, turns_had }
 import ./rival
 import ./route
@@ -47,6 +48,10 @@ pub fn Session.look(self) -> List<Text> {
   board.draw(@game.view(:you), @game.secret_nights) + [story.prompt(@game.race.sled(:you))]
 }
 
+fn Session.weather(self) -> List<Text> {
+  outlook.weather(@game.view(:you), @game.secret_nights, @talk)
+}
+
 pub fn Session.answer(edit self, line: Str) -> List<Text> {
   // What the player types only ever moves the player's own carter.
   proved require @is_players_turn()
@@ -67,6 +72,7 @@ pub fn Session.answer(edit self, line: Str) -> List<Text> {
   here = @game.race.sled(:you).place
   order = command.parse(line, here) catch mistake { return [story.mistake(mistake, here)] }
   match order {
+    :weather => @weather()
     :look => @look()
     :help => story.rules()
     :quit => {

@@ -9,7 +9,7 @@ test "a line that isn't a legal move costs nothing" {
   var session = Session(1)
   _ = session.answer("pack kirk")
   before = copy session
-  line = each("", "look", "help", "dance", "haul mill", "shovel inn inn", "pack kirk", "s k i")
+  line = each("", "look", "help", "dance", "haul mill", "shovel inn inn", "pack kirk", "s k i", "w")
   expect not session.answer(line).is_empty()
   expect session.game == before.game and session.talk == before.talk and not session.has_quit
 }
@@ -18,8 +18,9 @@ test "a line that isn't a legal move is told why" {
   var session = Session(1)
   _ = session.answer("pack kirk")
   (line, reply) = each(
-    ("dance", "Try haul, pack, shovel, rest, look, help or quit."),
+    ("dance", "Try haul, pack, shovel, rest, weather, look, help or quit."),
     ("shovel kirk", "Write it as: shovel FROM ONTO"),
+    ("w 3", "Write it as: weather"),
     ("haul oslo", "The places are Aspen, Kirk, Birch, Inn, Mill, Ford, Elm, Tarn, Cedar."),
     ("aspen", "You're at Aspen. Name a road by its far end."),
     ("mill", "No road runs from Aspen to Mill."),
@@ -136,6 +137,43 @@ test "a bluff takes hold, and changes what a rival does" {
     "Marit shovels 3 from Birch-Ford (east) onto Birch-Kirk (south).",
     "Oskar shovels 3 from Cedar-Ford (east) onto Cedar-Tarn (south).",
   ]
+}
+
+test "weather gives your odds for each night, and the talk of your own" {
+  var session = Session(5)
+  expect session.answer("w").join("\n") == """
+                         West          South          East
+    Night  Told to  breeze  gale  breeze  gale  breeze  gale
+        1  nobody       0%   20%     20%   20%     20%   20%
+        2  Marit        0%   20%     20%   20%     20%   20%
+        3  You        100%    0%      0%    0%      0%    0%
+        4  Rut          0%   20%     20%   20%     20%   20%
+        5  Oskar        0%   20%     20%   20%     20%   20%
+        6  nobody       0%   20%     20%   20%     20%   20%
+    The talk of your night 3: west 33%, south 33%, east 33%.
+    """
+}
+
+test "your odds and the talk follow everyone's moves" {
+  lines = after(5, "i, m").weather()
+  expect lines[3] == "    2  Marit        0%    9%     23%   61%      4%    2%"
+  expect lines[8] == "The talk of your night 3: west 12%, south 24%, east 64%."
+}
+
+test "weather shows a faint chance as 1%, and a near certainty as 99%" {
+  lines = after(285, "i, m, i, a, i").weather()
+  expect lines[5].words().list()[2..] == ["6%", "0%", "10%", "84%", "0%", "1%"]
+  expect lines[7] == "The talk of your night 2: west 99%, south 1%, east 1%."
+}
+
+// Returns the session with seed 5, after some days of hauling to the mill and back by Inn.
+fn after_round_trips(days: Size) -> Session { after(5, "i, m, i, a,".repeat(days)) }
+
+test "weather drops each night that has passed, and then the talk of yours" {
+  on_your_day = after_round_trips(2).weather()
+  expect on_your_day[2..6].map(line => line.trim()[..1]) == ["3", "4", "5", "6"]
+  expect on_your_day[6].starts_with("The talk of your night 3: ")
+  expect not after_round_trips(3).weather().any(line => line.starts_with("The talk"))
 }
 
 type Player = resting | busy

@@ -29,6 +29,9 @@ pub fn rules() -> List<Text> {
       pack kirk        that road won't melt tonight, and can't be dug (p k)
       shovel inn kirk  move up to {shovelful} snow from the first onto the second (s i k)
       rest             let the hour pass (r)
+
+    These take no time.
+      weather          your odds of each night's wind (w)
       look, help, quit
     """
   text.lines().map(line => copy line)
@@ -103,7 +106,7 @@ pub fn prompt(sled: Sled) -> Text {
 
 pub fn mistake(mistake: Mistake, here: Place) -> Text {
   match mistake {
-    :not_a_command => "Try haul, pack, shovel, rest, look, help or quit."
+    :not_a_command => "Try haul, pack, shovel, rest, weather, look, help or quit."
     :wrong_places(verb) => "Write it as: {verb.usage}"
     :not_a_place => "The places are {Place.all.map(place => place.title).join(", ")}."
     :no_road_to(place) if place == here => "You're at {here.title}. Name a road by its far end."

@@ -1,0 +1,38 @@
+// Tells you what you can work out about the nights ahead. It's given your View and what everyone
+// saw, so it can't show anyone's secret but yours.
+import ./board
+import ./game { View }
+import ./hunch { Hunch }
+import ./race { Carter }
+import ./rival
+import ./weather { Night, Side, Wind, night_count }
+
+const weather_heading: List<Text> = [
+  "                     West          South          East",
+  "Night  Told to  breeze  gale  breeze  gale  breeze  gale",
+]
+
+fn weather_row(night: Night, secret_nights: [Night], odds: Hunch) -> Text {
+  told = if secret_nights.find(night) is some(at) { Carter.all[at].title } else { "nobody" }
+  cells = Wind.all.map(
+    wind => "{odds.percent(night, [wind])}%".pad_start(if wind.is_gale { 6 } else { 8 })
+  )
+  "{night}".pad_start(5) + "  {told.pad_end(7)}{cells.join("")}"
+}
+
+fn talk_line(talk: Hunch, night: Night) -> Text {
+  sides = Side.all.map(side => "{side} {talk.side_percent(night, side)}%")
+  "The talk of your night {night}: {sides.join(", ")}."
+}
+
+// `secret_nights` has the night that each carter knows.
+pub fn weather(view: View, secret_nights: [Night], talk: Hunch) -> List<Text> {
+  day = view.race.day()
+  if day > night_count { return [board.thaw_line] }
+
+  odds = rival.own_odds(view, talk)
+  var lines = weather_heading
+  for night in day..=night_count { lines.push(weather_row(night, secret_nights, odds)) }
+  if view.secret.night >= day { lines.push(talk_line(talk, view.secret.night)) }
+  lines
+}
