@@ -37,7 +37,7 @@ bare ones with dots, and carters by their initials. Name a road by the place at 
 | `pack kirk` | `p k` | Keep that road from melting tonight, and from being dug. |
 | `shovel inn kirk` | `s i k` | Move up to 3 snow from the road to Inn onto the road to Kirk. |
 | `rest` | `r` | Let the hour pass. |
-| `weather` | `w` | See your odds of each wind on each night to come. |
+| `weather` | `w` | See your odds of each wind on each night to come, and each rival's last hint. |
 | `look`, `help`, `quit` | `l`, `?`, `q` | See the board or the rules, or stop. |
 
 Only hauling, packing, shoveling and resting take time.
@@ -50,7 +50,9 @@ other move, they ask which wind would have made it sensible. You're told when th
 guess much likelier, so you can see a bluff take hold.
 
 What anyone could work out that way is *the talk*, and *your odds* are the talk with your own secret
-added. `weather` shows your odds, and what the talk alone makes of your night.
+added. `weather` shows your odds, and what the talk alone makes of your night. For each rival
+whose night is still to come, it also repeats their last *hint*: a move that made the best guess at
+their night much likelier.
 
 ## What's proved
 The race:

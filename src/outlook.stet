@@ -4,7 +4,8 @@ import ./board
 import ./game { View }
 import ./hunch { Hunch }
 import ./race { Carter }
-import ./rival
+import ./rival { Hint }
+import ./story
 import ./weather { Night, Side, Wind, night_count }
 
 const weather_heading: List<Text> = [
@@ -25,8 +26,8 @@ fn talk_line(talk: Hunch, night: Night) -> Text {
   "The talk of your night {night}: {sides.join(", ")}."
 }
 
-// `secret_nights` has the night that each carter knows.
-pub fn weather(view: View, secret_nights: [Night], talk: Hunch) -> List<Text> {
+// `secret_nights` and `last_hints` have an item for each carter.
+pub fn weather(view: View, secret_nights: [Night], talk: Hunch, last_hints: [Hint?]) -> List<Text> {
   day = view.race.day()
   if day > night_count { return [board.thaw_line] }
 
@@ -34,5 +35,11 @@ pub fn weather(view: View, secret_nights: [Night], talk: Hunch) -> List<Text> {
   var lines = weather_heading
   for night in day..=night_count { lines.push(weather_row(night, secret_nights, odds)) }
   if view.secret.night >= day { lines.push(talk_line(talk, view.secret.night)) }
+  for at, carter in Carter.all {
+    if carter != :you and secret_nights[at] >= day {
+      lines.append(story.last_hint(carter, last_hints[at]))
+    }
+  }
+
   lines
 }

@@ -101,3 +101,6 @@ pub fn rumor(before: Hunch, after: Hunch, night: Night) -> Rumor? {
   if chance - before.side_chance(night, side) < remarkable_rise { return none }
   Rumor { night, side, percent: after.side_percent(night, side) }
 }
+
+// A move that started a rumor about its own carter's night. `line` is how the move was told.
+pub data Hint { day: Int, hour: Int, side: Side, line: Text }

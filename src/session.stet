@@ -8,8 +8,8 @@ import ./game { Game }
 import ./history { Step, is_played_next, is_unprompted, leads_to }
 import ./hunch { Hunch }
 import ./outlook
-import ./race { Carter, Move, is_allowed, turns_had }
-import ./rival
+import ./race { Carter, Move, carter_count, is_allowed, turns_had }
+import ./rival { Hint }
 import ./route
 import ./story
 import ./weather { Night }
@@ -17,6 +17,7 @@ import ./weather { Night }
 pub type Session {
   game: Game,
   talk: Hunch,  // This is built from moves and past nights alone, and all the rivals share it.
+  last_hints: [Hint?; carter_count] = [none; carter_count],
   has_quit: Bool = false,
   steps: ProofOnly<List<Step>> = proof_only([]),
 }
@@ -49,7 +50,7 @@ pub fn Session.look(self) -> List<Text> {
 }
 
 fn Session.weather(self) -> List<Text> {
-  outlook.weather(@game.view(:you), @game.secret_nights, @talk)
+  outlook.weather(@game.view(:you), @game.secret_nights, @talk, @last_hints)
 }
 
 pub fn Session.answer(edit self, line: Str) -> List<Text> {
@@ -104,11 +105,23 @@ fn Session.play(edit self, move: Move) -> List<Text> {
   spec step = Step { game: @game, talk: @talk, event: :move(move) }
   before = copy @game.race
   carter = before.mover()
+  night = @game.secret_night(carter)
   outcome = @game.play(move)
-  @talk = rival.read_move(@talk, before, @game.secret_night(carter), move)
-  @steps = proof_only(@steps + [step])
   is_detour = move is :haul(road) and route.is_detour(before, road)
-  [story.turn(carter, outcome, is_detour, before.snow)]
+  line = story.turn(carter, outcome, is_detour, before.snow)
+  talk = rival.read_move(@talk, before, night, move)
+  if rival.rumor(@talk, talk, night) is some(rumor) {
+    @last_hints[Int(carter)] = Hint {
+      day: before.day(),
+      hour: before.hour(),
+      side: rumor.side,
+      line,
+    }
+  }
+
+  @talk = talk
+  @steps = proof_only(@steps + [step])
+  [line]
 }
 
 fn Session.pass_night(edit self) -> List<Text> {

@@ -151,13 +151,24 @@ test "weather gives your odds for each night, and the talk of your own" {
         5  Oskar        0%   20%     20%   20%     20%   20%
         6  nobody       0%   20%     20%   20%     20%   20%
     The talk of your night 3: west 33%, south 33%, east 33%.
+    Marit has given no hint.
+    Oskar has given no hint.
+    Rut has given no hint.
     """
 }
 
-test "your odds and the talk follow everyone's moves" {
+test "your odds, the talk and the hints follow everyone's moves" {
   lines = after(5, "i, m").weather()
   expect lines[3] == "    2  Marit        0%    9%     23%   61%      4%    2%"
-  expect lines[8] == "The talk of your night 3: west 12%, south 24%, east 64%."
+  expect lines[8..] == [
+    "The talk of your night 3: west 12%, south 24%, east 64%.",
+    "Marit's last hint, on day 1 at hour 2, was of a south wind:",
+    "Marit packs Birch-Kirk (south).",
+    "Oskar's last hint, on day 1 at hour 1, was of a south wind:",
+    "Oskar packs Cedar-Ford (east).",
+    "Rut's last hint, on day 1 at hour 1, was of an east wind:",
+    "Rut shovels 3 from Elm-Inn (south) onto Elm-Tarn (east).",
+  ]
 }
 
 test "weather shows a faint chance as 1%, and a near certainty as 99%" {
@@ -174,6 +185,12 @@ test "weather drops each night that has passed, and then the talk of yours" {
   expect on_your_day[2..6].map(line => line.trim()[..1]) == ["3", "4", "5", "6"]
   expect on_your_day[6].starts_with("The talk of your night 3: ")
   expect not after_round_trips(3).weather().any(line => line.starts_with("The talk"))
+}
+
+test "a rival's hint is shown up to that rival's night, and no longer" {
+  (days, rivals) = each((1, "Marit Oskar Rut"), (2, "Oskar Rut"), (3, "Oskar Rut"), (4, "Oskar"))
+  hints = after_round_trips(days).weather().filter(line => line.contains(" hint"))
+  expect hints.map(line => line.cut(' ').0.trim_suffix("'s")).join(" ") == rivals
 }
 
 type Player = resting | busy

@@ -2,7 +2,7 @@
 import unicode/wrapping
 import ./command { Mistake }
 import ./race { Carter, Haul, Outcome, Race, Refusal, Sled, full_load }
-import ./rival { Rumor }
+import ./rival { Hint, Rumor }
 import ./snow { Snow, shovelful }
 import ./valley { Place, Road, roads_at }
 import ./weather { Side, Wind, breeze_melt, gale_melt, sheltered_melt }
@@ -31,7 +31,7 @@ pub fn rules() -> List<Text> {
       rest             let the hour pass (r)
 
     These take no time.
-      weather          your odds of each night's wind (w)
+      weather          your odds of each night's wind, and your rivals' hints (w)
       look, help, quit
     """
   text.lines().map(line => copy line)
@@ -79,6 +79,12 @@ fn article(side: Side) -> Str {
 pub fn rumor(rumor: Rumor) -> Text {
   wind = "{article(rumor.side)} {rumor.side} wind on night {rumor.night}"
   "  Heads turn. The talk is of {wind} ({rumor.percent}%)."
+}
+
+pub fn last_hint(carter: Carter, last: Hint?) -> List<Text> {
+  hint = last else return ["{carter.title} has given no hint."]
+  when = "on day {hint.day} at hour {hint.hour}"
+  ["{carter.title}'s last hint, {when}, was of {article(hint.side)} {hint.side} wind:", hint.line]
 }
 
 pub fn stranded(place: Place) -> Text {
