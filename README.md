@@ -38,6 +38,7 @@ bare ones with dots, and carters by their initials. Name a road by the place at 
 | `shovel inn kirk` | `s i k` | Move up to 3 snow from the road to Inn onto the road to Kirk. |
 | `rest` | `r` | Let the hour pass. |
 | `weather` | `w` | See your odds of each wind on each night to come, and each rival's last hint. |
+| `dawn` | `d` | See tomorrow's roads after each wind that may blow, if nobody moves again today. |
 | `look`, `help`, `quit` | `l`, `?`, `q` | See the board or the rules, or stop. |
 
 Only hauling, packing, shoveling and resting take time.
@@ -53,6 +54,9 @@ What anyone could work out that way is *the talk*, and *your odds* are the talk 
 added. `weather` shows your odds, and what the talk alone makes of your night. For each rival
 whose night is still to come, it also repeats their last *hint*: a move that made the best guess at
 their night much likelier.
+
+`dawn` ends with the chance, by your odds, that you wake *cut off*: that no way over snow leads from
+your sled to Aspen, or to the mill.
 
 ## What's proved
 The race:

@@ -2,7 +2,7 @@
 import ./race { Move }
 import ./valley { Place, Road, road_between }
 
-pub type Command = play(Move) | weather | look | help | quit
+pub type Command = play(Move) | weather | dawn | look | help | quit
 
 pub type Mistake = not_a_command | wrong_places(Verb) | not_a_place | no_road_to(Place)
 
@@ -13,6 +13,7 @@ pub table Verb | usage: Str {
   shovel       | "shovel FROM ONTO"
   rest         | "rest"
   weather      | "weather"
+  dawn         | "dawn"
   look         | "look"
   help         | "help"
   quit         | "quit"
@@ -45,6 +46,7 @@ pub fn parse(line: Str, here: Place) -> Command {
     (:shovel, [from, onto]) => :play(:shovel(road_named(from, here), road_named(onto, here)))
     (:rest, []) => :play(:rest)
     (:weather, []) => :weather
+    (:dawn, []) => :dawn
     (:look, []) => :look
     (:help, []) => :help
     (:quit, []) => :quit

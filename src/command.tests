@@ -5,6 +5,7 @@ expect parse(each("pack mill", "p m"), :tarn) == :play(:pack(:tarn_mill))
 expect parse(each("shovel ford inn", "s f i"), :mill) == :play(:shovel(:ford_mill, :inn_mill))
 expect parse(each("rest", "r"), :mill) == :play(:rest)
 expect parse(each("weather", "w", "WEA"), :mill) == :weather
+expect parse(each("dawn", "d", "DA"), :mill) == :dawn
 expect parse(each("look", "l", "", "  "), :mill) == :look
 expect parse(each("help", "h", "he", "?"), :mill) == :help
 expect parse(each("quit", "q"), :mill) == :quit

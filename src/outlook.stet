@@ -3,9 +3,12 @@
 import ./board
 import ./game { View }
 import ./hunch { Hunch }
+import ./morning { Morning, Risk }
 import ./race { Carter }
 import ./rival { Hint }
+import ./snow { Snow }
 import ./story
+import ./valley { Road }
 import ./weather { Night, Side, Wind, night_count }
 
 const weather_heading: List<Text> = [
@@ -42,4 +45,35 @@ pub fn weather(view: View, secret_nights: [Night], talk: Hunch, last_hints: [Hin
   }
 
   lines
+}
+
+fn dawn_row(title: Str, now: Str, cells: [Text]) -> Text {
+  title.pad_end(10) + now.pad_start(5) + cells.map(cell => cell.pad_start(8)).join("")
+}
+
+fn dawn_table(snow: Snow, mornings: [Morning]) -> List<Text> {
+  var lines: List<Text> = [
+    dawn_row("", "", mornings.map(each => "{each.wind.side}")),
+    dawn_row("", "", mornings.map(each => copy each.wind.strength())),
+    dawn_row("Road", "Now", mornings.map(each => "{each.percent}%")),
+  ]
+  for road in Road.all.filter(road => not snow.is_bare(road)) {
+    depths = mornings.map(each => "{each.snow.depth(road)}")
+    mark = if snow.is_packed(road) { "  packed" } else { "" }
+    lines.push(dawn_row(road.title(), "{snow.depth(road)}", depths) + mark)
+  }
+
+  lines
+}
+
+fn risk_line(risk: Risk) -> Text {
+  "Chance of waking cut off: from Aspen {risk.woodlot}%, from the Mill {risk.mill}%."
+}
+
+pub fn dawn(view: View, talk: Hunch) -> List<Text> {
+  race = view.race
+  if race.day() > night_count { return [board.thaw_line] }
+
+  odds = rival.own_odds(view, talk)
+  dawn_table(race.snow, morning.mornings(race, odds)) + [risk_line(morning.risk(race, odds))]
 }

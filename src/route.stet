@@ -1,4 +1,5 @@
-// Tells a detour from the plain way, as an onlooker would: by the snow as it lies today.
+// Finds ways over the snow, and tells a detour from the plain way as an onlooker would: by the snow
+// as it lies today.
 import ./race { Race }
 import ./snow { Snow }
 import ./valley { Place, Road, roads_at }
@@ -18,6 +19,11 @@ fn best_route(snow: Snow, passed: [Place], from: Place, road: Road, goal: Place)
   onward = roads_at(next).filter_map(second => best_route(snow, behind, next, second, goal))
   rest = try onward.min_by(route => route.rank())
   Route { hours: rest.hours + 1, thinnest: min(rest.thinnest, snow.depth(road)) }
+}
+
+// Returns whether a sled could get from one place to the other over this snow, or is there already.
+pub fn has_way(snow: Snow, from: Place, goal: Place) -> Bool {
+  from == goal or roads_at(from).any(first => best_route(snow, [], from, first, goal) is not none)
 }
 
 // The mover's sled is bound for the mill if it has logs, and for home if it hasn't. Hauling along

@@ -70,3 +70,27 @@ test "detours agree with a plain model, for every carter, loaded or not" (seed: 
     _ = race.play(rng.choice(hauls) else :rest)
   }
 }
+
+// A plain model, which gives each place a label and merges the labels at the ends of each open
+// road.
+fn islands(snow: Snow) -> List<Place> {
+  var labels = Place.all.map(place => place)
+  for road in Road.all.filter(road => snow.depth(road) > 0) {
+    (kept, dropped) = (labels[Int(road.one_end)], labels[Int(road.other_end)])
+    labels = labels.map(label => if label == dropped { kept } else { label })
+  }
+
+  labels
+}
+
+test "ways to Aspen and the mill agree with a plain model, whichever roads are bare" {
+  for open in 0..1 << road_count {
+    snow = race_with(Road.all.map(road => (road, Size((open >> Int(road)) & 1)))).snow
+    labels = islands(snow)
+    for from in Place.all {
+      for goal in [Place.aspen, Place.mill] {
+        expect has_way(snow, from, goal) == (labels[Int(from)] == labels[Int(goal)])
+      }
+    }
+  }
+}

@@ -53,6 +53,8 @@ fn Session.weather(self) -> List<Text> {
   outlook.weather(@game.view(:you), @game.secret_nights, @talk, @last_hints)
 }
 
+fn Session.dawn(self) -> List<Text> { outlook.dawn(@game.view(:you), @talk) }
+
 pub fn Session.answer(edit self, line: Str) -> List<Text> {
   // What the player types only ever moves the player's own carter.
   proved require @is_players_turn()
@@ -74,6 +76,7 @@ pub fn Session.answer(edit self, line: Str) -> List<Text> {
   order = command.parse(line, here) catch mistake { return [story.mistake(mistake, here)] }
   match order {
     :weather => @weather()
+    :dawn => @dawn()
     :look => @look()
     :help => story.rules()
     :quit => {

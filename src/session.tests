@@ -9,7 +9,8 @@ test "a line that isn't a legal move costs nothing" {
   var session = Session(1)
   _ = session.answer("pack kirk")
   before = copy session
-  line = each("", "look", "help", "dance", "haul mill", "shovel inn inn", "pack kirk", "s k i", "w")
+  line =
+    each("", "look", "help", "dance", "haul mill", "shovel inn inn", "pack kirk", "s k i", "w", "d")
   expect not session.answer(line).is_empty()
   expect session.game == before.game and session.talk == before.talk and not session.has_quit
 }
@@ -18,7 +19,7 @@ test "a line that isn't a legal move is told why" {
   var session = Session(1)
   _ = session.answer("pack kirk")
   (line, reply) = each(
-    ("dance", "Try haul, pack, shovel, rest, weather, look, help or quit."),
+    ("dance", "Try haul, pack, shovel, rest, weather, dawn, look, help or quit."),
     ("shovel kirk", "Write it as: shovel FROM ONTO"),
     ("w 3", "Write it as: weather"),
     ("haul oslo", "The places are Aspen, Kirk, Birch, Inn, Mill, Ford, Elm, Tarn, Cedar."),
@@ -191,6 +192,59 @@ test "a rival's hint is shown up to that rival's night, and no longer" {
   (days, rivals) = each((1, "Marit Oskar Rut"), (2, "Oskar Rut"), (3, "Oskar Rut"), (4, "Oskar"))
   hints = after_round_trips(days).weather().filter(line => line.contains(" hint"))
   expect hints.map(line => line.cut(' ').0.trim_suffix("'s")).join(" ") == rivals
+}
+
+const first_dawn = """
+                     west   south   south    east    east
+                     gale  breeze    gale  breeze    gale
+  Road        Now     20%     20%     20%     20%     20%
+  Aspen-Kirk    7       6       4       2       6       6
+  Aspen-Inn     9       8       8       8       6       4
+  Birch-Kirk    9       8       6       4       8       8
+  Birch-Ford    7       6       6       6       4       2
+  Cedar-Ford    9       8       8       8       6       4
+  Cedar-Tarn    7       6       4       2       6       6
+  Elm-Tarn      7       6       6       6       4       2
+  Elm-Inn       9       8       6       4       8       8
+  Kirk-Mill     9       8       8       8       6       4
+  Ford-Mill     9       8       6       4       8       8
+  Tarn-Mill     9       8       8       8       6       4
+  Inn-Mill      9       4       8       8       8       8
+  Chance of waking cut off: from Aspen 0%, from the Mill 0%.
+  """
+
+test "dawn gives each road's depth after each wind that may blow" {
+  var session = Session(5)
+  expect session.answer("d").join("\n") == first_dawn
+}
+
+// Leaves one space between a table's cells.
+fn squeezed(lines: [Text]) -> List<Text> { lines.map(line => line.words().list().join(" ")) }
+
+fn cut_off(aspen: Int, mill: Int) -> Text {
+  "Chance of waking cut off: from Aspen {aspen}%, from the Mill {mill}%."
+}
+
+test "on your own night dawn has one column, marks packed roads and leaves out bare ones" {
+  var session = after_round_trips(2)
+  lines = squeezed(session.answer("d"))
+  expect lines[..3] == ["west", "breeze", "Road Now 100%"] and lines.size == 3 + 8 + 1
+  expect lines.has("Aspen-Inn 7 6") and lines.has("Inn-Mill 7 4")
+  expect lines.has("Cedar-Ford 9 9 packed")
+}
+
+test "dawn gives the chance of the winds that would cut you off" {
+  var session = after_round_trips(3)
+  _ = session.answer("i")
+  lines = squeezed(session.answer("d"))
+  expect lines[..3] == ["west east east", "gale breeze gale", "Road Now 11% 22% 66%"]
+  expect lines.has("Inn-Mill 4 0 3 3") and lines.last() == cut_off(0, 11)
+}
+
+test "a way that's already lost counts, but you aren't cut off from where you stand" {
+  var session = after_round_trips(4)
+  for line in ["i", "m", "r", "r"] { _ = session.answer(line) }
+  expect session.game.race.day() == 6 and session.answer("d").last() == cut_off(100, 0)
 }
 
 type Player = resting | busy

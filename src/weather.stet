@@ -18,7 +18,11 @@ pub table Wind | side: Side | is_gale: Bool {
   east_gale    | :east      | true
 }
 
-pub fn Wind.title(self) -> Text { "{@side} {if @is_gale { "gale" } else { "breeze" }}" }
+pub fn Wind.strength(self) -> Str {
+  if @is_gale { "gale" } else { "breeze" }
+}
+
+pub fn Wind.title(self) -> Text { "{@side} {@strength()}" }
 
 pub const gale_melt = 5
 pub const breeze_melt = 3
