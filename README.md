@@ -39,6 +39,7 @@ bare ones with dots, and carters by their initials. Name a road by the place at 
 | `rest` | `r` | Let the hour pass. |
 | `weather` | `w` | See your odds of each wind on each night to come, and each rival's last hint. |
 | `dawn` | `d` | See tomorrow's roads after each wind that may blow, if nobody moves again today. |
+| `dawn pack kirk` | `d p k` | See the same as if you had made that move, without making it. |
 | `look`, `help`, `quit` | `l`, `?`, `q` | See the board or the rules, or stop. |
 
 Only hauling, packing, shoveling and resting take time.

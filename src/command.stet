@@ -2,21 +2,21 @@
 import ./race { Move }
 import ./valley { Place, Road, road_between }
 
-pub type Command = play(Move) | weather | dawn | look | help | quit
+pub type Command = play(Move) | weather | dawn(Move?) | look | help | quit
 
 pub type Mistake = not_a_command | wrong_places(Verb) | not_a_place | no_road_to(Place)
 
 // Where two begin with the same letters, the earlier one wins.
-pub table Verb | usage: Str {
-  haul         | "haul PLACE"
-  pack         | "pack PLACE"
-  shovel       | "shovel FROM ONTO"
-  rest         | "rest"
-  weather      | "weather"
-  dawn         | "dawn"
-  look         | "look"
-  help         | "help"
-  quit         | "quit"
+pub table Verb | usage: Str         | is_move: Bool {
+  haul         | "haul PLACE"       | true
+  pack         | "pack PLACE"       | true
+  shovel       | "shovel FROM ONTO" | true
+  rest         | "rest"             | true
+  weather      | "weather"          | false
+  dawn         | "dawn [MOVE]"      | false
+  look         | "look"             | false
+  help         | "help"             | false
+  quit         | "quit"             | false
 }
 
 fn verb_named(word: Str) -> Verb? { Verb.all.first_where(verb => verb.name.starts_with(word)) }
@@ -32,7 +32,10 @@ fn road_named(word: Str, here: Place) -> Road {
 // `here` is where the player's sled is. Any word may be cut short, and a place alone means a haul.
 pub fn parse(line: Str, here: Place) -> Command {
   lower = line.lower_ascii()
-  words = lower.words().list()
+  parse_words(lower.words().list(), here)
+}
+
+fn parse_words(words: [Str], here: Place) -> Command {
   first = words.first() else return :look
   if words is ["?"] | ["h"] { return :help }  // With a place after it, h is for haul.
   if words.size == 1 and place_named(first) is not none {
@@ -46,10 +49,18 @@ pub fn parse(line: Str, here: Place) -> Command {
     (:shovel, [from, onto]) => :play(:shovel(road_named(from, here), road_named(onto, here)))
     (:rest, []) => :play(:rest)
     (:weather, []) => :weather
-    (:dawn, []) => :dawn
+    (:dawn, []) => :dawn(none)
+    (:dawn, move) => :dawn(move_after_dawn(move, here))
     (:look, []) => :look
     (:help, []) => :help
     (:quit, []) => :quit
     else => fail Mistake.wrong_places(verb)
   }
+}
+
+fn move_after_dawn(words: [Str], here: Place) -> Move {
+  // Another command's own words aren't read, so a long line of dawns can't run out of stack.
+  if verb_named(words[0]) is some(verb) and not verb.is_move { fail Mistake.wrong_places(:dawn) }
+  :play(move) = parse_words(words, here) else fail Mistake.wrong_places(:dawn)
+  move
 }

@@ -53,7 +53,16 @@ fn Session.weather(self) -> List<Text> {
   outlook.weather(@game.view(:you), @game.secret_nights, @talk, @last_hints)
 }
 
-fn Session.dawn(self) -> List<Text> { outlook.dawn(@game.view(:you), @talk) }
+// The move is tried on a copy of the race, and nobody reads it. That leaves the player's odds
+// right, since a move only bears on its own carter's night, and they're sure of that one.
+fn Session.dawn(self, supposed: Move?) -> List<Text> {
+  var view = @game.view(:you)
+  if supposed is some(move) {
+    _ = view.race.play(move) catch refusal { return [story.refusal(refusal)] }
+  }
+
+  outlook.dawn(view, @talk)
+}
 
 pub fn Session.answer(edit self, line: Str) -> List<Text> {
   // What the player types only ever moves the player's own carter.
@@ -76,7 +85,7 @@ pub fn Session.answer(edit self, line: Str) -> List<Text> {
   order = command.parse(line, here) catch mistake { return [story.mistake(mistake, here)] }
   match order {
     :weather => @weather()
-    :dawn => @dawn()
+    :dawn(supposed) => @dawn(supposed)
     :look => @look()
     :help => story.rules()
     :quit => {

@@ -9,8 +9,20 @@ test "a line that isn't a legal move costs nothing" {
   var session = Session(1)
   _ = session.answer("pack kirk")
   before = copy session
-  line =
-    each("", "look", "help", "dance", "haul mill", "shovel inn inn", "pack kirk", "s k i", "w", "d")
+  line = each(
+    "",
+    "look",
+    "help",
+    "dance",
+    "haul mill",
+    "shovel inn inn",
+    "pack kirk",
+    "s k i",
+    "w",
+    "d",
+    "d i",
+    "d p k",
+  )
   expect not session.answer(line).is_empty()
   expect session.game == before.game and session.talk == before.talk and not session.has_quit
 }
@@ -245,6 +257,37 @@ test "a way that's already lost counts, but you aren't cut off from where you st
   var session = after_round_trips(4)
   for line in ["i", "m", "r", "r"] { _ = session.answer(line) }
   expect session.game.race.day() == 6 and session.answer("d").last() == cut_off(100, 0)
+}
+
+test "dawn with a move shows what it would do, and doesn't make it" {
+  var session = Session(5), expected = squeezed(session.answer("d"))
+  first_board = session.look()
+  expected[3] = "Aspen-Kirk 4 3 1 0 3 3"
+  expected[4] = "Aspen-Inn 12 11 11 11 9 7"
+  expect squeezed(session.answer("dawn shovel kirk inn")) == expected
+  expect session.answer("look") == first_board
+}
+
+test "dawn with a move that can't be made says why" {
+  var session = after_round_trips(2)
+  (line, reply) = each(
+    ("d k", "Aspen-Kirk is bare. It's no use until snow is shoveled onto it."),
+    ("d m", "No road runs from Aspen to Mill."),
+    ("d quit", "Write it as: dawn [MOVE]"),
+  )
+  expect session.answer(line) == [reply] and not session.is_finished()
+}
+
+test "dawn with a move gives the chance of being cut off where that move leaves you" {
+  var session = after_round_trips(3)
+  _ = session.answer("i")
+  expect session.answer("d p m").last() == cut_off(0, 0)
+  expect session.answer("d m").last() == cut_off(11, 0)
+  expect session.answer("d s a m").last() == cut_off(89, 0)
+
+  session = after_round_trips(4)
+  expect session.answer("d p i").last() == cut_off(0, 78)
+  expect session.answer("d i").last() == cut_off(100, 78)
 }
 
 type Player = resting | busy

@@ -33,6 +33,7 @@ pub fn rules() -> List<Text> {
     These take no time.
       weather          your odds of each night's wind, and your rivals' hints (w)
       dawn             tomorrow's roads, and your chance of waking cut off (d)
+      dawn pack kirk   the same, as if you had made that move (d p k)
       look, help, quit
     """
   text.lines().map(line => copy line)

@@ -20,3 +20,7 @@ done
 # A huge line is just a mistake.
 head -c 20000000 /dev/zero | tr '\0' x | "$PROGRAM" > out
 expect_text 'Try haul, pack'
+
+# So is a line of a million dawns.
+yes d | head -n 1000000 | tr '\n' ' ' | "$PROGRAM" > out
+expect_text 'Write it as: dawn [MOVE]'
