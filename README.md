@@ -57,7 +57,8 @@ whose night is still to come, it also repeats their last *hint*: a move that mad
 their night much likelier.
 
 `dawn` ends with the chance, by your odds, that you wake *cut off*: that no way over snow leads from
-your sled to Aspen, or to the mill.
+your sled to Aspen, or to the mill. The board warns you with that line whenever either chance is above
+0%. A percentage is 0% only for the impossible, and 100% only for the certain.
 
 ## What's proved
 The race:
@@ -83,7 +84,7 @@ A whole session, whatever you type (src/history.stet spells it out):
   same whatever the winds that its carter wasn't told and that haven't blown.
 - A line that's read as a legal move is played, for your carter. Any other line changes nothing in
   the game or the talk. Your turn only passes by itself if you're stranded.
-- The board gives away no wind but your own secret and those that blew. The line that tells of a move
+- The board rests only on your own view and the talk. The line that tells of a move
   depends on nothing hidden, and the news of a night only on the wind that blew.
 
 ## Where the proofs stop

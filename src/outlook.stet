@@ -77,3 +77,11 @@ pub fn dawn(view: View, talk: Hunch) -> List<Text> {
   odds = rival.own_odds(view, talk)
   dawn_table(race.snow, morning.mornings(race, odds)) + [risk_line(morning.risk(race, odds))]
 }
+
+// Returns the last line of `dawn`, if there's any chance of being cut off.
+pub fn warning(view: View, talk: Hunch) -> List<Text> {
+  if view.race.day() > night_count { return [] }
+
+  risk = morning.risk(view.race, rival.own_odds(view, talk))
+  if risk.woodlot > 0 or risk.mill > 0 { [risk_line(risk)] } else { [] }
+}

@@ -2,9 +2,11 @@
 // them.
 part of session
 
-// The board shows nothing of the forecast but the player's own secret, and nothing of the talk.
+// The board shows nothing of the forecast but the player's own secret. Its warning also rests on
+// the talk, which is built from what everyone saw.
 pub proof fn board_hides_other_secrets(a: Session, b: Session) {
   require a.game.view(:you) == b.game.view(:you) and a.game.secret_nights == b.game.secret_nights
+  require identical(a.talk, b.talk)
 
   claim a.look() == b.look()
 }

@@ -46,7 +46,9 @@ pub fn Session.is_finished(self) -> Bool {
 
 // Returns what to show before the player's move.
 pub fn Session.look(self) -> List<Text> {
-  board.draw(@game.view(:you), @game.secret_nights) + [story.prompt(@game.race.sled(:you))]
+  view = @game.view(:you)
+  prompt = story.prompt(view.race.sled(:you))
+  board.draw(view, @game.secret_nights) + outlook.warning(view, @talk) + [prompt]
 }
 
 fn Session.weather(self) -> List<Text> {

@@ -290,6 +290,21 @@ test "dawn with a move gives the chance of being cut off where that move leaves 
   expect session.answer("d i").last() == cut_off(100, 78)
 }
 
+fn above_prompt(lines: [Text]) -> Text { lines[lines.size - 2] }
+
+test "a board warns just above the prompt, if there's any chance of being cut off" {
+  expect not Session(5).look().any(line => line.starts_with("Chance"))
+
+  var session = after_round_trips(3)
+  expect above_prompt(session.answer("i")) == cut_off(0, 11)
+  expect above_prompt(session.answer("look")) == cut_off(0, 11)
+
+  session = after_round_trips(4)
+  expect above_prompt(session.look()) == cut_off(0, 100)
+  for line in ["i", "m", "r"] { _ = session.answer(line) }
+  expect above_prompt(session.answer("r")) == cut_off(100, 0)
+}
+
 type Player = resting | busy
 
 // Returns a legal move as it's typed. A busy player takes the kinds of move in turn, and which one
@@ -365,7 +380,8 @@ test "a secret shows in nothing but its own carter's moves, until it blows" {
 }
 
 fn without_your_secret(lines: [Text]) -> List<Text> {
-  lines.filter(line => not line.starts_with("Your secret") and not line.starts_with("Only you"))
+  openings = ["Your secret", "Only you", "Chance of waking"]
+  lines.filter(line => not openings.any(opening => line.starts_with(opening)))
 }
 
 // Plays a week with a computer carter in your seat too. Returns how much likelier than by chance
