@@ -324,13 +324,52 @@ fn Player.next_line(self, race: Race) -> Text {
   if of_kind.is_empty() { "rest" } else { of_kind[race.day() % of_kind.size] }
 }
 
-// Returns what's printed up to a night, in a week with these winds.
+test "asking changes nothing else that's printed, and the last day has nothing to tell" {
+  seed = each(5, 285)
+  var quiet = Session(seed), curious = Session(seed), last_day_turns = 0
+  while not quiet.is_finished() {
+    answers = ["w", "d", "d r"].map(line => curious.answer(line))
+    expect answers.all(lines => lines.all(line => line.size <= 80))
+    if quiet.game.race.day() == 7 {
+      last_day_turns += 1
+      expect answers.all(lines => lines == ["Tonight the thaw takes every road."])
+      expect above_prompt(curious.look()) == "Tonight the thaw takes every road."
+      expect curious.answer("d dance") == quiet.answer("dance")
+      for line in ["s k k", "s i i"] { expect curious.answer("d {line}") == quiet.answer(line) }
+    }
+
+    // A sled at the mill keeps an open road, so it stays there from day 4.
+    route: List<Text> = ["i", "m", "i", "a"]
+    race = copy quiet.game.race
+    is_staying = race.day() >= 4 and race.sled(:you).place == :mill
+    line = if is_staying { "r" } else { route[race.hour() - 1] }
+    lines = quiet.answer(line)
+    expect lines[0].starts_with("You ") and curious.answer(line) == lines
+  }
+
+  expect last_day_turns == 4
+}
+
+// These scores are from before the game had `weather` and `dawn`.
+test "a seed and its moves give the race that they always have" {
+  (seed, scores) = each((5, [16, 26, 28, 23]), (285, [15, 27, 9, 29]), (1, [9, 28, 30, 30]))
+  var session = Session(seed)
+  for line in "i, m, p i, i, a, r,".repeat(28).split(',') {
+    if not session.is_finished() { _ = session.answer(line) }
+  }
+
+  expect session.is_finished() and session.game.race.sleds.map(sled => sled.delivered) == scores
+}
+
+// Returns what's printed up to a night, in a week with these winds. `questions` are typed before
+// each move.
 fn Player.lines_before(
   self,
   night: Night,
   snow: Snow,
   winds: [Wind; 6],
   nights: [Night; 4],
+  questions: [Text],
 ) -> List<Text> {
   var session = Session { game: Game(snow, Forecast.of(winds), nights), talk: Hunch() }
   var lines = session.look()
@@ -340,6 +379,7 @@ fn Player.lines_before(
       lines.append(session.answer(line))
     }
 
+    for line in questions { lines.append(session.answer(line)) }
     lines.append(session.answer(@next_line(session.game.race)))
   }
 
@@ -359,8 +399,10 @@ test "a secret shows in nothing but its own carter's moves, until it blows" {
   var swapped = copy winds
   swapped.swap(night - 1, 5)
 
-  one = player.lines_before(night, snow, winds, nights)
-  other = player.lines_before(night, snow, swapped, nights)
+  // The answers to these rightly change with your own secret.
+  questions: List<Text> = if carter == :you { [] } else { ["w", "d", "d r", "d k", "d p i"] }
+  one = player.lines_before(night, snow, winds, nights, questions)
+  other = player.lines_before(night, snow, swapped, nights, questions)
   if player == :busy {
     for deed in ["You pack", "You shovel", "You haul|You take"] {
       expect one.any(line => deed.split('|').any(opening => line.starts_with(opening)))
@@ -375,7 +417,8 @@ test "a secret shows in nothing but its own carter's moves, until it blows" {
     while one.get(same) is some(line) and other.get(same) == line { same += 1 }
 
     // A carter may well make the same moves under both winds.
-    expect one == other or one[same].starts_with("{carter.title} ")
+    expect one == other
+      or (one[same].starts_with("{carter.title} ") and not one[same].contains("hint"))
   }
 }
 
@@ -407,4 +450,98 @@ test "watching moves makes the true wind at least twice as likely as a blind gue
   set_time_limit(120s)
   ratios = [1, 2, 3, 4].flat_map(seed => insights(seed))
   expect ratios.sum() / F64(ratios.size) > 2.0
+}
+
+// Plays the mover's turn, at random if it's yours. Returns the line that tells of it.
+fn Session.play_any(edit self, edit rng: random.Rng) -> Text {
+  mover = @game.race.mover()
+  if mover != :you { return @play(rival.choose(@game.view(mover), @talk))[0] }
+  move = rng.choice(@game.race.legal_moves()) else panic("resting is always legal")
+
+  // What dawn says of a move is what it says once the move is made, and everyone has read it.
+  supposed = @dawn(move)
+  lines = @play(move)
+  expect @dawn(none) == supposed
+  lines[0]
+}
+
+// Reads a printed dawn as the player would, and compares it with the morning that came.
+fn expect_came_true(dawn: [Text], morning: Race) {
+  cells = dawn.map(line => line.words().list())
+  wind = morning.past_winds.last() else panic("a night has passed")
+  titles = List.filled_by(cells[0].size, at => "{cells[0][at]} {cells[1][at]}")
+  column = 2 + (titles.find(wind.title()) else panic("the wind that blew was left out"))
+  expect cells[2][column] != "0%"
+  for road in Road.all {
+    shown = if cells.first_where(row => row[0] == road.title()) is some(row) {
+      row[column]
+    } else {
+      "0"
+    }
+
+    expect shown == "{morning.snow.depth(road)}"
+  }
+
+  for (goal, name) in [(Place.aspen, "from Aspen"), (Place.mill, "from the Mill")] {
+    is_cut_off = not route.has_way(morning.snow, morning.sled(:you).place, goal)
+    expect not dawn[dawn.size - 1].contains(if is_cut_off { "{name} 0%" } else { "{name} 100%" })
+  }
+}
+
+test "the morning is as dawn gave it, and the board warns just when dawn sees a risk" {
+  seed = each(1..=8)
+  var session = Session(seed), rng = random.new(seed)
+  while session.game.race.day() < 7 {
+    var asked = List<(Race, List<Text>)>()
+    while not session.game.race.is_dusk() {
+      _ = session.play_any(edit rng)
+      dawn = session.dawn(none)
+      risk = dawn[dawn.size - 1]
+      expect session.look().filter(line => line.starts_with("Chance"))
+        == [risk].filter(line => line != cut_off(0, 0))
+      asked.push((session.game.race, dawn))
+    }
+
+    dusk = copy session.game.race
+    _ = session.pass_night()
+    for (race, dawn) in asked {
+      if race.snow == dusk.snow and race.sled(:you) == dusk.sled(:you) {
+        expect_came_true(dawn, session.game.race)
+      }
+    }
+  }
+}
+
+// A plain model of the test for "Heads turn". Returns the side that's talked of.
+fn side_talked_of(before: Hunch, now: Hunch, night: Night) -> Side? {
+  side = try Side.all.first_where(side => {
+    Side.all.all(other => now.side_chance(night, side) >= now.side_chance(night, other))
+  })
+
+  if now.side_chance(night, side) - before.side_chance(night, side) >= 0.08 { side } else { none }
+}
+
+test "weather ends with the last move of each rival's that would have turned heads" {
+  seed = each(1..=4)
+  var session = Session(seed), rng = random.new(seed)
+  var told: List<Text> = Carter.all.map(carter => "{carter.title} has given no hint.")
+  for day in 1..=5 {
+    for turn in 0..16 {
+      carter = session.game.race.mover()
+      before = copy session.talk
+      line = session.play_any(edit rng)
+      if side_talked_of(before, session.talk, session.game.secret_night(carter)) is some(side) {
+        wind = if side == :east { "an east wind" } else { "a {side} wind" }
+        told[Int(carter)] =
+          "{carter.title}'s last hint, on day {day} at hour {turn / 4 + 1}, was of {wind}:\n{line}"
+      }
+
+      rivals = Carter.all[1..].filter(other => session.game.secret_night(other) >= day)
+      above = 2 + (7 - day) + if session.game.secret_night(:you) >= day { 1 } else { 0 }
+      expect session.weather()[above..].join("\n")
+        == rivals.map(other => told[Int(other)]).join("\n")
+    }
+
+    _ = session.pass_night()
+  }
 }
