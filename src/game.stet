@@ -68,6 +68,9 @@ pub spec fn Game.is_same_week(self, other: Game) -> Bool {
   @forecast == other.forecast and @secret_nights == other.secret_nights
 }
 
+// The forecast, for proofs to speak of.
+pub spec fn Game.week(self) -> Forecast { @forecast }
+
 pub fn Game.secret_night(self, carter: Carter) -> Night { @secret_nights[Int(carter)] }
 
 pub fn Game.view(self, carter: Carter) -> View {

@@ -24,6 +24,9 @@ pub type Session {
   // The rivals know only their own forecast and what they can infer from moves, and they use both.
   claim leads_to(@steps, @game, @talk)
 
+  // The talk never rules out the winds that will blow.
+  claim @talk.admits(@game.week())
+
   // The week that was dealt is the one that's played, even before its history has a first step.
   claim every method { @game.is_same_week(old @game) }
 

@@ -55,6 +55,9 @@ pub fn Forecast.draw(edit rng: random.Rng) -> Forecast {
 
 pub fn Forecast.wind(self, night: Night) -> Wind { @winds[night - 1] }
 
+// The winds from night 1 on, for proofs to speak of.
+pub spec fn Forecast.order(self) -> [Wind; night_count] { @winds }
+
 // No wind blows on two nights, so each of the six blows on one.
 pub proof fn no_wind_blows_twice(forecast: Forecast, a: Night, b: Night) {
   claim (forecast.wind(a) == forecast.wind(b)) == (a == b)
