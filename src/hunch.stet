@@ -87,20 +87,23 @@ pub fn Hunch.side_chance(self, night: Night, side: Side) -> F64 {
 
 // Returns whether the wind may still blow on this night, however unlikely that is.
 pub fn Hunch.allows(self, night: Night, wind: Wind) -> Bool {
-  claim every forecast: Forecast {
-    if @admits(forecast) and forecast.order()[night - 1] == wind { result }
-  }
+  claim result == @may_blow(night, wind)
 
   @weeks.any(week => week.winds[night - 1] == wind)
+}
+
+// Some order that's still possible has this wind on this night.
+pub spec fn Hunch.may_blow(self, night: Int, wind: Wind) -> Bool {
+  any week in @weeks { week.winds.get(night - 1) == wind }
 }
 
 // Returns the chance that the night brings one of these winds, as the player is told it.
 pub fn Hunch.percent(self, night: Night, winds: [Wind]) -> Percent {
   // 0% is for the impossible, and 100% for the certain.
-  claim (result == 0) == every wind in winds { not @allows(night, wind) }
+  claim (result == 0) == every wind in winds { not @may_blow(night, wind) }
   claim (result == 100)
     == (result > 0 and every wind: Wind {
-      if @allows(night, wind) { winds.has(wind) }
+      if @may_blow(night, wind) { winds.has(wind) }
     })
 
   // A float can round a near certainty to 1, or a certainty to less, so it doesn't decide the ends.

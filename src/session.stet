@@ -1,18 +1,19 @@
 // One sitting of the game: it takes the player's lines, runs the rivals and the nights, and returns
 // the lines to print.
-part secrecy
+part foresight, secrecy
 
 import ./board
 import ./command
 import ./game { Game }
 import ./history { Step, is_played_next, is_unprompted, leads_to }
 import ./hunch { Hunch }
+import ./morning
 import ./outlook
-import ./race { Carter, Move, carter_count, is_allowed, turns_had }
+import ./race { Carter, Move, Race, carter_count, is_allowed, turns_had }
 import ./rival { Hint }
 import ./route
 import ./story
-import ./weather { Night }
+import ./weather { Night, Wind }
 
 pub type Session {
   game: Game,
@@ -141,7 +142,12 @@ fn Session.play(edit self, move: Move) -> List<Text> {
   [line]
 }
 
+spec fn Session.tonights_wind(self) -> Wind { @game.week().order()[@game.race.past_winds.size] }
+
 fn Session.pass_night(edit self) -> List<Text> {
+  claim @game.race.past_winds == old @game.race.past_winds + [(old self).tonights_wind()]
+  claim @game.race.snow == morning.melted(old @game.race.snow, (old self).tonights_wind())
+
   night = Night(@game.race.day())
   dusk = copy @game.race.snow
   spec game_at_dusk = @game
