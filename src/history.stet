@@ -4,8 +4,8 @@
 // moves and past winds alone, and a rival's move from that talk and the rival's own View.
 import ./game { Game }
 import ./hunch { Hunch }
-import ./race { Move, Race, has_played, is_allowed }
-import ./rival
+import ./race { Carter, Move, Race, has_played, is_allowed }
+import ./rival { Hint }
 import ./snow { has_melted }
 import ./valley { Road }
 import ./weather { Night, Wind }
@@ -44,6 +44,25 @@ spec fn is_fair(step: Step, game: Game, talk: Hunch) -> Bool {
       and game.race.turns_today == 0
       and identical(talk, step.talk.given(night, wind))
   }
+}
+
+// The hint has the day, hour and side of the carter's last move that started a rumor about their
+// own night, and is none if no move has.
+pub spec fn is_last_hint(steps: [Step], carter: Carter, hint: Hint?) -> Bool {
+  last = steps.last() else return hint is none
+  race = last.game.race
+  night = last.game.secret_nights[Int(carter)]
+  if last.event is :move(move)
+      and race.mover() == carter
+      and rival.rumor(last.talk, rival.read_move(last.talk, race, night, move), night)
+        is some(rumor) {
+    return hint is some(told)
+      and told.day == race.past_winds.size + 1
+      and told.hour == race.turns_today / 4 + 1
+      and told.side == rumor.side
+  }
+
+  is_last_hint(steps[..steps.size - 1], carter, hint)
 }
 
 // `later` goes on from `earlier` with this move in this game, and then with nothing that the player

@@ -11,6 +11,15 @@ pub proof fn board_hides_other_secrets(a: Session, b: Session) {
   claim a.look() == b.look()
 }
 
+// Nor do `weather` and `dawn`. The hints too are built from what everyone saw.
+pub proof fn outlook_hides_other_secrets(a: Session, b: Session, supposed: Move?) {
+  require a.game.view(:you) == b.game.view(:you) and a.game.secret_nights == b.game.secret_nights
+  require identical(a.talk, b.talk) and a.last_hints == b.last_hints
+
+  claim a.weather() == b.weather()
+  claim a.dawn(supposed) == b.dawn(supposed)
+}
+
 // What's printed of a move is the same whatever the forecast, and whatever the talk.
 pub fn move_hides_secrets(edit a: Session, edit b: Session, move: Move) -> Bool {
   proved require a.game.race == b.game.race and a.may_play(move) and b.may_play(move)

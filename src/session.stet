@@ -5,7 +5,7 @@ part foresight, secrecy
 import ./board
 import ./command
 import ./game { Game }
-import ./history { Step, is_played_next, is_unprompted, leads_to }
+import ./history { Step, is_last_hint, is_played_next, is_unprompted, leads_to }
 import ./hunch { Hunch }
 import ./morning
 import ./outlook
@@ -24,6 +24,9 @@ pub type Session {
 }
   // The rivals know only their own forecast and what they can infer from moves, and they use both.
   claim leads_to(@steps, @game, @talk)
+
+  // The hints come from those same moves.
+  claim every carter: Carter { is_last_hint(@steps, carter, @last_hints[Int(carter)]) }
 
   // The talk never rules out the winds that will blow.
   claim @talk.admits(@game.week())
@@ -87,6 +90,15 @@ pub fn Session.answer(edit self, line: Str) -> List<Text> {
   claim @has_quit
     == (old @has_quit or command.parse(line, (old @game.race).sled(:you).place) returns :quit)
 
+  // A question gets its answer, and nothing more.
+  claim if command.parse(line, (old @game.race).sled(:you).place) returns :weather {
+    result == (old self).weather()
+  }
+
+  claim if command.parse(line, (old @game.race).sled(:you).place) returns :dawn(supposed) {
+    result == (old self).dawn(supposed)
+  }
+
   here = @game.race.sled(:you).place
   order = command.parse(line, here) catch mistake { return [story.mistake(mistake, here)] }
   match order {
@@ -119,6 +131,11 @@ spec fn Session.may_play(self, move: Move) -> Bool {
 // Makes the mover's move, and lets everyone read it. A refused move isn't seen.
 fn Session.play(edit self, move: Move) -> List<Text> {
   proved require @may_play(move)
+
+  // A new hint has the line that's printed.
+  claim every at, last in @last_hints {
+    last == old @last_hints[at] or (succeeds and last is some(hint) and result == [hint.line])
+  }
 
   spec step = Step { game: @game, talk: @talk, event: :move(move) }
   before = copy @game.race
