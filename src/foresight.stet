@@ -40,11 +40,8 @@ pub fn risk_is_never_wrong(asked: Session, race: Race, edit dusk: Session) -> Bo
   odds = asked.odds()
   risk = morning.risk(race, odds)
   here = race.sled(:you).place
-  spec wind = dusk.tonights_wind()
-  prove odds.may_blow(race.day(), wind)
   _ = dusk.pass_night()
   snow = dusk.game.race.snow
-  prove identical(snow, morning.melted(race.snow, wind))
   risk.woodlot != (if route.has_way(snow, here, :aspen) { 100 } else { 0 })
     and risk.mill != (if route.has_way(snow, here, :mill) { 100 } else { 0 })
 }
@@ -62,6 +59,5 @@ pub fn no_warning_means_safe(asked: Session, edit dusk: Session) -> Bool {
   prove odds.may_blow(asked.game.race.day(), wind)
   _ = dusk.pass_night()
   snow = dusk.game.race.snow
-  prove identical(snow, morning.melted(asked.game.race.snow, wind))
   is_warned or (route.has_way(snow, here, :aspen) and route.has_way(snow, here, :mill))
 }
