@@ -57,8 +57,8 @@ whose night is still to come, it also repeats their last *hint*: a move that mad
 their night much likelier.
 
 `dawn` ends with the chance, by your odds, that you wake *cut off*: that no way over snow leads from
-your sled to Aspen, or to the mill. The board warns you with that line whenever either chance is above
-0%. A percentage is 0% only for the impossible, and 100% only for the certain.
+your sled to Aspen, or to the mill. The board warns you with that line whenever either chance is
+above 0%.
 
 ## What's proved
 The race:
@@ -82,10 +82,21 @@ A whole session, whatever you type (src/history.stet spells it out):
   So a secret can reach it early only through its carter's moves.
 - Each rival's move is legal, and is chosen from that talk and the rival's own view. A view is the
   same whatever the winds that its carter wasn't told and that haven't blown.
-- A line that's read as a legal move is played, for your carter. Any other line changes nothing in
-  the game or the talk. Your turn only passes by itself if you're stranded.
-- The board rests only on your own view and the talk. The line that tells of a move
-  depends on nothing hidden, and the news of a night only on the wind that blew.
+- A line that's read as a legal move is played, for your carter. Any other line, such as `weather` or
+  `dawn`, changes nothing in the game or the talk. Your turn only passes by itself if you're stranded.
+- The board and the answers to `weather` and `dawn` rest only on your own view, who knows which night,
+  the talk and the hints. The line that tells of a move depends on nothing hidden, and the news of a
+  night only on the wind that blew.
+- A rival's hint has the day, hour and side of their last move that passed the test for "Heads turn".
+  The test itself is only tested.
+
+Tomorrow's roads, if nobody touches the snow again that day (src/foresight.stet spells it out):
+- Neither the talk nor your odds ever rule out the winds that will blow. A chance is 0% just when no
+  order of the winds that's still possible has it, and 100% just when they all do.
+- Among the mornings that are worked out for `dawn` is one for the wind that blows. It isn't at 0%, and
+  its roads are just the ones that you wake to.
+- If you stay put, you don't wake cut off after a chance of 0% or when no warning is due, and you do
+  after a chance of 100%. Finding a way over the snow is only tested.
 
 ## Where the proofs stop
 - They say what a rival is given, and not that it makes good use of it.
@@ -106,7 +117,11 @@ A whole session, whatever you type (src/history.stet spells it out):
   hidden wind and compare whole sessions, with a player who rests and one who packs, hauls and shovels.
 - How the rivals choose moves and read hints, that their hints beat a blind guess, and that a bluff
   can change a move.
-- Which hauls are detours, against a plain model.
+- Which hauls are detours, and which moves are hints, against plain models.
+- Whether a way leads to Aspen or the mill, against a plain model, for every set of bare roads.
+- The percentages from 1 to 99.
+- That the printed `dawn` comes true, that `dawn MOVE` prints what `dawn` does after that move, and that
+  the board has the warning just when it's due. The tests read what's printed over whole races.
 - Who goes first after day 1, which reason a refusal gives, reading commands, and the words that are
   printed.
 - That the program plays one session to its end, gives it each line and prints each answer.
