@@ -119,7 +119,7 @@ Tomorrow's roads, if nobody touches the snow again that day (src/foresight.stet 
   can change a move.
 - Which hauls are detours, and which moves are hints, against plain models.
 - Whether a way leads to Aspen or the mill, against a plain model, for every set of bare roads.
-- The percentages from 1 to 99.
+- The percentages from 1 to 99, and that each chance is printed where it belongs.
 - That the printed `dawn` comes true, that `dawn MOVE` prints what `dawn` does after that move, and that
   the board has the warning just when it's due. The tests read what's printed over whole races.
 - Who goes first after day 1, which reason a refusal gives, reading commands, and the words that are

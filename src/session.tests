@@ -49,6 +49,12 @@ test "help gives the rules, and look gives the board" {
   expect session.answer("look")[0] == "Day 1 of 7, hour 1 of 4"
 }
 
+test "help tells of every command" {
+  var session = Session(1)
+  commands = session.answer("help").filter(line => line.starts_with("  "))
+  for verb in command.Verb.all { expect commands.any(line => line.contains(verb.name)) }
+}
+
 test "a night is told with its wind, and what it did to the roads" {
   var depths: [Size; road_count] = [40; road_count], exposures = [Side.east; road_count]
   for road in [Road.aspen_kirk, Road.aspen_inn] {
