@@ -1,7 +1,12 @@
 # Notes
 
 ## Open questions about the spec
-None.
+- Should `undo` go back over a night whose wind you didn't know? The ticket takes back a move with "all
+  that followed from it", but you'd then play that day again knowing the wind, which breaks rule 4. So
+  for now it's refused, and a slip in a day's last hour stands on four of the six nights. Asking before
+  such a night falls would cure that, but would change races that have no `undo`.
+- Should the race's last move be open to `undo`? For now the program ends there, as it always has, and
+  shows the seed.
 
 ## Rules that must always hold
 1. A sled never travels a bare road.
@@ -17,6 +22,8 @@ None.
 8. `weather`, `dawn` and the warning rest only on my own secret and on what everyone saw.
 9. Asking takes no time and tells my rivals nothing. The same seed and moves give the same race,
    whatever I ask.
+10. Once a move is taken back, the race goes on just as if I had never made it.
+11. With the same seed and moves, a race without `undo` is the same as before there was one.
 
 ## Other rules
 - You move first on day 1, and each day the next carter does.
@@ -48,6 +55,12 @@ None.
   other command there gets `Write it as: dawn [MOVE]`, whatever words follow it.
 - Day 7 has no warning, and `weather` and `dawn` give the line about the thaw in place of their tables.
 - A night's news says that packing saved a road only if the road lay open to that wind.
+- `undo` goes back over a night only if you were already sure of its wind: your own night, and night 6,
+  which has the one wind that's left. Any other night's wind is a rival's secret, or on night 1 narrows
+  their secrets down. After one of those, `undo` gets
+  `You can't take back that move, since you've seen a wind that you didn't know.`
+- Turns that passed by themselves aren't moves of yours. `undo` takes them back with the move before.
+- The rivals' moves that you saw before an `undo` are yours to remember, but leave the talk and the hints.
 - Carters who tie for the most logs share the win.
 - Commands ignore case, and any word may be cut short. An empty line shows the board again.
 - The end of the input quits. The seed is shown only at the end, since it gives away the forecast.
