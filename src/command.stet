@@ -2,7 +2,7 @@
 import ./race { Move }
 import ./valley { Place, Road, road_between }
 
-pub type Command = play(Move) | weather | dawn(Move?) | look | help | quit
+pub type Command = play(Move) | undo | weather | dawn(Move?) | look | help | quit
 
 pub type Mistake = not_a_command | wrong_places(Verb) | not_a_place | no_road_to(Place)
 
@@ -12,6 +12,7 @@ pub table Verb | usage: Str         | is_move: Bool {
   pack         | "pack PLACE"       | true
   shovel       | "shovel FROM ONTO" | true
   rest         | "rest"             | true
+  undo         | "undo"             | false
   weather      | "weather"          | false
   dawn         | "dawn [MOVE]"      | false
   look         | "look"             | false
@@ -48,6 +49,7 @@ fn parse_words(words: [Str], here: Place) -> Command {
     (:pack, [to]) => :play(:pack(road_named(to, here)))
     (:shovel, [from, onto]) => :play(:shovel(road_named(from, here), road_named(onto, here)))
     (:rest, []) => :play(:rest)
+    (:undo, []) => :undo
     (:weather, []) => :weather
     (:dawn, []) => :dawn(none)
     (:dawn, move) => :dawn(move_after_dawn(move, here))

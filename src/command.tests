@@ -4,25 +4,27 @@ expect parse(each("haul kirk", "h k", "kirk", "k", "  HAUL\tKirk "), :aspen)
 expect parse(each("pack mill", "p m"), :tarn) == :play(:pack(:tarn_mill))
 expect parse(each("shovel ford inn", "s f i"), :mill) == :play(:shovel(:ford_mill, :inn_mill))
 expect parse(each("rest", "r"), :mill) == :play(:rest)
+expect parse(each("undo", "u", "UND"), :mill) == :undo
 expect parse(each("weather", "w", "WEA"), :mill) == :weather
 expect parse(each("dawn", "d", "DA"), :mill) == :dawn(none)
 expect parse(each("look", "l", "", "  "), :mill) == :look
 expect parse(each("help", "h", "he", "?"), :mill) == :help
 expect parse(each("quit", "q"), :mill) == :quit
 
-expect parse(each("dance", "kirk inn", "é"), :aspen) fails :not_a_command
+expect parse(each("dance", "undone", "kirk inn", "é"), :aspen) fails :not_a_command
 expect parse("haul oslo", :aspen) fails :not_a_place
 expect parse(each("haul mill", "mill"), :aspen) fails :no_road_to(:mill)
 expect parse("pack aspen", :aspen) fails :no_road_to(:aspen)
 expect parse(each("shovel kirk", "shovel kirk inn kirk"), :aspen) fails :wrong_places(:shovel)
 expect parse("haul", :aspen) fails :wrong_places(:haul)
+expect parse(each("undo 2", "u k"), :aspen) fails :wrong_places(:undo)
 expect parse("quit now", :aspen) fails :wrong_places(:quit)
 
 expect parse(each("dawn haul kirk", "d h k", "d k", " DAWN\tKirk"), :aspen)
   == :dawn(Move.haul(:aspen_kirk))
 
 expect parse(
-  "d {each("quit", "l", "h", "he k", "?", "w", "w 3", "d", "d k", "quit now")}",
+  "d {each("quit", "l", "h", "he k", "?", "w", "w 3", "d", "d k", "quit now", "undo", "u 2")}",
   :aspen,
 ) fails :wrong_places(:dawn)
 

@@ -13,13 +13,14 @@ import ./race { Carter, Move, Race, carter_count, is_allowed, turns_had }
 import ./rival { Hint }
 import ./route
 import ./story
-import ./weather { Night, Wind }
+import ./weather { Night, Wind, night_count }
 
 pub type Session {
   game: Game,
   talk: Hunch,  // This is built from moves and past nights alone, and all the rivals share it.
   last_hints: [Hint?; carter_count] = [none; carter_count],
   has_quit: Bool = false,
+  before_last_move: Frozen<Session>? = none,  // This is where the player made that move.
   steps: ProofOnly<List<Step>> = proof_only([]),
 }
   // The rivals know only their own forecast and what they can infer from moves, and they use both.
@@ -73,6 +74,28 @@ fn Session.dawn(self, supposed: Move?) -> List<Text> {
   outlook.dawn(view, @talk)
 }
 
+// Whether the player knew the wind of each night that has passed since `earlier`. They were told
+// one, and the last night has the only wind that's left.
+fn Session.knew_every_wind_since(self, earlier: Session) -> Bool {
+  for night in earlier.game.race.day()..@game.race.day() {
+    if night != @game.secret_night(:you) and night != night_count { return false }
+  }
+
+  true
+}
+
+fn Session.undo(edit self) -> List<Text> {
+  earlier = copy @before_last_move else return ["There's no move to take back."]
+
+  // Going back can't make the player forget a wind, which is a rival's secret or narrows them down.
+  if not @knew_every_wind_since(earlier.value) {
+    return ["You can't take back that move, since you've seen a wind that you didn't know."]
+  }
+
+  self = Session { ..earlier.into_owned(), has_quit: @has_quit }
+  ["You take back your last move.", ""] + @look()
+}
+
 pub fn Session.answer(edit self, line: Str) -> List<Text> {
   // What the player types only ever moves the player's own carter.
   proved require @is_players_turn()
@@ -102,6 +125,7 @@ pub fn Session.answer(edit self, line: Str) -> List<Text> {
   here = @game.race.sled(:you).place
   order = command.parse(line, here) catch mistake { return [story.mistake(mistake, here)] }
   match order {
+    :undo => @undo()
     :weather => @weather()
     :dawn(supposed) => @dawn(supposed)
     :look => @look()
@@ -111,9 +135,10 @@ pub fn Session.answer(edit self, line: Str) -> List<Text> {
       ["You unhitch your horse and walk home."]
     }
     :play(move) => {
-      talk_before = copy @talk
+      before = Frozen.of(self)
       var lines = @play(move) catch refusal { return [story.refusal(refusal)] }
-      if rival.rumor(talk_before, @talk, @game.secret_night(:you)) is some(rumor) {
+      @before_last_move = before
+      if rival.rumor(before.talk, @talk, @game.secret_night(:you)) is some(rumor) {
         lines.push(story.rumor(rumor))
       }
 

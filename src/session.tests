@@ -31,7 +31,7 @@ test "a line that isn't a legal move is told why" {
   var session = Session(1)
   _ = session.answer("pack kirk")
   (line, reply) = each(
-    ("dance", "Try haul, pack, shovel, rest, weather, dawn, look, help or quit."),
+    ("dance", "Try haul, pack, shovel, rest, undo, weather, dawn, look, help or quit."),
     ("shovel kirk", "Write it as: shovel FROM ONTO"),
     ("w 3", "Write it as: weather"),
     ("haul oslo", "The places are Aspen, Kirk, Birch, Inn, Mill, Ford, Elm, Tarn, Cedar."),
@@ -550,4 +550,125 @@ test "weather ends with the last move of each rival's that would have turned hea
 
     _ = session.pass_night()
   }
+}
+
+const no_move: List<Text> = ["There's no move to take back."]
+
+const move_stands: List<Text> = [
+  "You can't take back that move, since you've seen a wind that you didn't know.",
+]
+
+fn taken_back(board: [Text]) -> List<Text> { ["You take back your last move.", ""] + board }
+
+fn Session.is_like(self, other: Session) -> Bool {
+  @game == other.game
+    and @talk == other.talk
+    and @last_hints == other.last_hints
+    and @has_quit == other.has_quit
+}
+
+test "there's no move to take back on the first board" {
+  var session = Session(5)
+  expect session.answer("undo") == no_move
+  expect session.answer("look") == Session(5).look()
+}
+
+test "undo shows the board on which the move was made" {
+  var session = after(5, "i")
+  expect session.answer("u").join("\n") == """
+    You take back your last move.
+
+    Day 1 of 7, hour 1 of 4
+
+     Aspen[Y] -- 7s ---- Kirk ---- 9s -- Birch[M]           Delivered  Sled  Knows
+         |                 |                 |       You            0     5  night 3
+        9e                9e                7e       Marit          0     5  night 2
+         |                 |                 |       Oskar          0     5  night 5
+        Inn ---- 9w ---- Mill ---- 9s ---- Ford      Rut            0     5  night 4
+         |                 |                 |
+        9s                9e                9e
+         |                 |                 |
+      Elm[R] --- 7e ---- Tarn ---- 7s -- Cedar[O]
+
+    Gales to come: west, south, east. Breezes to come: west, south, east.
+    Your secret: west breeze on night 3, after day 3.
+    You're at Aspen with 5 logs, next to Kirk, Inn. Your move?
+    """
+}
+
+test "each undo takes back one more move, and its delivery" {
+  var session = after(5, "i, m")
+  expect session.game.race.sled(:you).delivered == 5
+
+  lines = session.answer("UND")
+  expect lines == taken_back(after(5, "i").look()) and lines[2] == "Day 1 of 7, hour 2 of 4"
+  expect session.game.race.sled(:you) == race.Sled { place: :inn, logs: 5, delivered: 0 }
+  expect session.answer("u") == taken_back(Session(5).look())
+  expect session.answer("u") == no_move
+}
+
+test "undo passes over lines that weren't moves" {
+  var session = after(5, "s k i, w, d r, look, xyz, m, help, s i i")
+  expect session.answer("u") == taken_back(Session(5).look())
+  snow = session.game.race.snow
+  expect snow.depth(:aspen_kirk) == 7 and snow.depth(:aspen_inn) == 9
+}
+
+test "moves that were taken back leave no trace in the talk" {
+  var session = after(5, "k, u, p i, u, r, u"), fresh = Session(5)
+  printed = ["i", "m", "i", "a"].flat_map(line => session.answer(line))
+  expect printed == ["i", "m", "i", "a"].flat_map(line => fresh.answer(line))
+  expect printed[..2]
+    == ["You haul to Inn.", "  Heads turn. The talk is of an east wind on night 3 (54%)."]
+}
+
+test "undo unpacks a road, and brings back the board's warning" {
+  var session = after_round_trips(3)
+  _ = session.answer("i")
+  shown = session.look()
+  _ = session.answer("p m")
+  expect session.answer("u") == taken_back(shown)
+  expect shown[0] == "Day 4 of 7, hour 2 of 4" and above_prompt(shown) == cut_off(0, 11)
+  snow = session.game.race.snow
+  expect snow.depth(:inn_mill) == 4 and not snow.is_packed(:inn_mill)
+}
+
+test "a mistyped undo takes nothing back" {
+  var session = after(5, "i")
+  expect session.answer("undo 2") == ["Write it as: undo"]
+  expect session.answer("d u") == ["Write it as: dawn [MOVE]"]
+  expect session.answer("undone")
+    == ["Try haul, pack, shovel, rest, undo, weather, dawn, look, help or quit."]
+  expect session.answer("look") == after(5, "i").look()
+}
+
+// With seed 5, nobody was told night 1, and nights 2 and 4 are Marit's and Rut's.
+test "undo goes back to the morning, but not over a wind that you didn't know" {
+  var session = after_round_trips(each(1, 2, 4))
+  first_hour = copy session
+  _ = session.answer("i")
+  expect session.answer("u") == taken_back(first_hour.look())
+  for _ in 0..2 {
+    expect session.answer("u") == move_stands and session.is_like(first_hour)
+  }
+}
+
+test "undo goes back over your own night, as far as the night before" {
+  var session = after_round_trips(3)
+  for hour in reverse 1..=4 {
+    expect session.answer("u")[2] == "Day 3 of 7, hour {hour} of 4"
+  }
+
+  expect session.answer("u") == move_stands and session.is_like(after_round_trips(2))
+}
+
+test "undo goes back over night 6, whose wind was the only one left, but not over Oskar's night 5" {
+  var session = after_round_trips(4)
+  for line in "i, m, r, r, r, r, r, r".split(',') { _ = session.answer(line) }
+  expect session.game.race.day() == 7
+  for hour in reverse 1..=4 {
+    expect session.answer("u")[2] == "Day 6 of 7, hour {hour} of 4"
+  }
+
+  expect session.answer("u") == move_stands
 }

@@ -31,6 +31,7 @@ pub fn rules() -> List<Text> {
       rest             let the hour pass (r)
 
     These take no time.
+      undo             take back a move, but not past a wind you didn't know (u)
       weather          your odds of each night's wind, and your rivals' hints (w)
       dawn             tomorrow's roads, and your chance of waking cut off (d)
       dawn pack kirk   the same, as if you had made that move (d p k)
@@ -114,7 +115,7 @@ pub fn prompt(sled: Sled) -> Text {
 
 pub fn mistake(mistake: Mistake, here: Place) -> Text {
   match mistake {
-    :not_a_command => "Try haul, pack, shovel, rest, weather, dawn, look, help or quit."
+    :not_a_command => "Try haul, pack, shovel, rest, undo, weather, dawn, look, help or quit."
     :wrong_places(verb) => "Write it as: {verb.usage}"
     :not_a_place => "The places are {Place.all.map(place => place.title).join(", ")}."
     :no_road_to(place) if place == here => "You're at {here.title}. Name a road by its far end."
