@@ -311,22 +311,25 @@ test "a board warns just above the prompt, if there's any chance of being cut of
   expect above_prompt(session.answer("r")) == cut_off(100, 0)
 }
 
+// Returns each legal move as it's typed.
+fn typed_moves(race: Race) -> List<Text> {
+  here = race.sled(:you).place
+  race.legal_moves().map(move => match move {
+    :haul(road) => "haul {road.beyond(here).name}"
+    :pack(road) => "pack {road.beyond(here).name}"
+    :shovel(from, onto) => "shovel {from.beyond(here).name} {onto.beyond(here).name}"
+    :rest => "rest"
+  })
+}
+
 type Player = resting | busy
 
 // Returns a legal move as it's typed. A busy player takes the kinds of move in turn, and which one
 // of a kind depends only on what everyone can see.
 fn Player.next_line(self, race: Race) -> Text {
   if self == :resting { return "rest" }
-  here = race.sled(:you).place
-  lines = race.legal_moves().map(move => match move {
-    :haul(road) => "haul {road.beyond(here).name}"
-    :pack(road) => "pack {road.beyond(here).name}"
-    :shovel(from, onto) => "shovel {from.beyond(here).name} {onto.beyond(here).name}"
-    :rest => "rest"
-  })
-
   verb = ["pack", "haul", "shovel"][(race.day() + race.hour()) % 3]
-  of_kind = lines.filter(line => line.starts_with(verb))
+  of_kind = typed_moves(race).filter(line => line.starts_with(verb))
   if of_kind.is_empty() { "rest" } else { of_kind[race.day() % of_kind.size] }
 }
 
@@ -671,4 +674,72 @@ test "undo goes back over night 6, whose wind was the only one left, but not ove
   }
 
   expect session.answer("u") == move_stands
+}
+
+// A move that hasn't been taken back, with what was printed before it and in answer to it.
+data Made { line: Text, board: List<Text>, weather: List<Text>, answer: List<Text> }
+
+// Reads what was printed as the player would: did a wind blow that `weather` hadn't given as 100%?
+fn Made.showed_new_wind(self) -> Bool {
+  @answer.filter_map(line => line.strip_prefix("*** Night ")).any(news => {
+    not @weather.any(row => row.trim().starts_with(news[..1]) and row.contains("100%"))
+  })
+}
+
+test "a race with undo is the race of the moves that stand, and no new wind is taken back" {
+  set_time_limit(120s)
+  seed = each(1..=6)
+  var session = Session(seed), rng = random.new(seed), standing = List<Made>()
+  var undone = 0, refused = 0
+  while not session.is_finished() {
+    if rng.below(3) > 0 {
+      line = rng.choice(typed_moves(session.game.race)) else panic("resting is always legal")
+      (board, weather) = (session.look(), session.weather())
+      standing.push(Made { line, board, weather, answer: session.answer(line) })
+      continue
+    }
+
+    answer = session.answer("u")
+    if standing.last()?.showed_new_wind() == true {
+      expect answer == move_stands
+      refused += 1
+    } else if standing.pop() is some(last) {
+      expect answer == taken_back(last.board)
+      undone += 1
+    } else {
+      expect answer == no_move
+    }
+  }
+
+  var fresh = Session(seed)
+  for made in standing {
+    expect fresh.look() == made.board and fresh.weather() == made.weather
+    expect fresh.answer(made.line) == made.answer
+  }
+
+  expect fresh.is_like(session) and undone > 0
+}
+
+// In these weeks you wait at a rival's woodlot, are stranded, and have a road shoveled open again.
+// You know night 3, 4, 5, 3 and 5 of them.
+test "turns that passed by themselves go with the move before, unless any of their winds was new" {
+  (seed, way, rests, nights, stands) = each(
+    (314, "k, b", 18, 0, false),
+    (82, "k, b", 13, 1, false),       // Night 4 passes.
+    (355, "k, b", 17, 2, false),      // Nights 5 and 6 do.
+    (135, "k, m, f, c", 7, 2, true),  // Nights 3 and 4 do.
+    (128, "k, b", 11, 3, true),       // Nights 4 to 6 do.
+  )
+  var session = after(seed, way + ", r".repeat(rests))
+  before = copy session
+  lines = session.answer("r")
+  expect lines.any(line => line.starts_with("You're stranded"))
+  expect lines.count(line => line.starts_with("*** Night")) == nights
+
+  reopened = copy session
+  if stands {
+    expect session.answer("u") == move_stands and session.is_like(reopened)
+  } else {
+    expect session.answer("u") == taken_back(before.look()) and session.is_like(before)
+  }
 }

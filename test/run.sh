@@ -24,3 +24,11 @@ expect_text 'Try haul, pack'
 # So is a line of a million dawns.
 yes d | head -n 1000000 | tr '\n' ' ' | "$PROGRAM" > out
 expect_text 'Write it as: dawn [MOVE]'
+
+# Moves may be taken back any number of times, and the race then goes as it would have.
+from_first_move() { sed -n '/^You take a detour to Kirk/,$p'; }
+{ for round in $(seq 100); do printf 'inn\nundo\n'; done; cat moves; } | "$PROGRAM" --seed 5 > out
+[ "$(grep -c 'You take back your last move.' out)" = 100 ]
+"$PROGRAM" --seed 5 < moves | from_first_move > plain
+[ -s plain ]
+from_first_move < out | cmp - plain
