@@ -2,6 +2,8 @@
 //
 // Every Session is proved to have such a history. So whatever its code does, the talk is built from
 // moves and past winds alone, and a rival's move from that talk and the rival's own View.
+// `undo` goes back to an earlier Session, whose history doesn't have the steps that were taken
+// back.
 import ./game { Game }
 import ./hunch { Hunch }
 import ./race { Carter, Move, Race, has_played, is_allowed }

@@ -1,10 +1,10 @@
 // One sitting of the game: it takes the player's lines, runs the rivals and the nights, and returns
 // the lines to print.
-part foresight, secrecy
+part foresight, hindsight, secrecy
 
 import ./board
 import ./command
-import ./game { Game }
+import ./game { Game, View }
 import ./history { Step, is_last_hint, is_played_next, is_unprompted, leads_to }
 import ./hunch { Hunch }
 import ./morning
@@ -13,7 +13,8 @@ import ./race { Carter, Move, Race, carter_count, is_allowed, turns_had }
 import ./rival { Hint }
 import ./route
 import ./story
-import ./weather { Night, Wind, night_count }
+import ./valley { Place }
+import ./weather { Forecast, Night, Wind, night_count }
 
 pub type Session {
   game: Game,
@@ -32,11 +33,19 @@ pub type Session {
   // The talk never rules out the winds that will blow.
   claim @talk.admits(@game.week())
 
+  // Undo only leads back through this same week, to a turn of the player's.
+  claim if @before_last_move is some(earlier) {
+    earlier.game.is_same_week(@game)
+      and earlier.value.is_players_turn()
+      and earlier.game.race.past_winds.size <= @game.race.past_winds.size
+  }
+
   // The week that was dealt is the one that's played, even before its history has a first step.
   claim every method { @game.is_same_week(old @game) }
 
 pub fn Session.new(seed: Int) -> Session {
   claim result.is_players_turn() and not result.is_finished()
+  claim result.before_last_move is none
 
   Session { game: Game.deal(seed), talk: Hunch() }
 }
@@ -77,6 +86,10 @@ fn Session.dawn(self, supposed: Move?) -> List<Text> {
 // Whether the player knew the wind of each night that has passed since `earlier`. They were told
 // one, and the last night has the only wind that's left.
 fn Session.knew_every_wind_since(self, earlier: Session) -> Bool {
+  claim result == every night in earlier.game.race.day()..@game.race.day() {
+    night == @game.secret_nights[Int(Carter.you)] or night == 6
+  }
+
   for night in earlier.game.race.day()..@game.race.day() {
     if night != @game.secret_night(:you) and night != night_count { return false }
   }
@@ -102,10 +115,17 @@ pub fn Session.answer(edit self, line: Str) -> List<Text> {
 
   claim @is_finished() or @is_players_turn()
 
-  // A legal move is played as it was typed, and any other line leaves all as it was, or quits.
+  // A legal move is played as it was typed, and the session before it is kept. Any other line but
+  // `undo` leaves all as it was, or quits.
   claim if command.parse(line, (old @game.race).sled(:you).place) returns :play(move)
       and is_allowed(old @game.race, move) {
     is_played_next(old @steps, @steps, old @game, move)
+      and @before_last_move is some(earlier)
+      and identical(earlier.value, old self)
+  } else if command.parse(line, (old @game.race).sled(:you).place) returns :undo
+      and old @before_last_move is some(earlier)
+      and (old self).knew_every_wind_since(earlier.value) {
+    identical(self, Session { ..earlier.value, has_quit: @has_quit })
   } else {
     identical(self, Session { ..old self, has_quit: @has_quit })
   }

@@ -2,8 +2,8 @@ import random
 import ./game { Secret }
 import ./race { Carter, Race }
 import ./snow { Snow }
-import ./valley { Place, Road, road_count }
-import ./weather { Forecast, Side, Wind }
+import ./valley { Road, road_count }
+import ./weather { Side, Wind }
 
 test "a line that isn't a legal move costs nothing" {
   var session = Session(1)

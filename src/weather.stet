@@ -62,3 +62,8 @@ pub spec fn Forecast.order(self) -> [Wind; night_count] { @winds }
 pub proof fn no_wind_blows_twice(forecast: Forecast, a: Night, b: Night) {
   claim (forecast.wind(a) == forecast.wind(b)) == (a == b)
 }
+
+// The last night has the one wind that's left, so it's no secret once the others have blown.
+pub proof fn last_wind_is_the_one_left(a: Forecast, b: Forecast) {
+  claim if every at in 0..5 { a.order()[at] == b.order()[at] } { a.order()[5] == b.order()[5] }
+}
