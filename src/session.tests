@@ -389,6 +389,11 @@ fn Player.lines_before(
     }
 
     for line in questions { lines.append(session.answer(line)) }
+
+    // Nor must undo, whether it's refused or not.
+    var regretful = copy session
+    lines.append(regretful.answer("undo"))
+
     lines.append(session.answer(@next_line(session.game.race)))
   }
 
