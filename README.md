@@ -37,12 +37,17 @@ bare ones with dots, and carters by their initials. Name a road by the place at 
 | `pack kirk` | `p k` | Keep that road from melting tonight, and from being dug. |
 | `shovel inn kirk` | `s i k` | Move up to 3 snow from the road to Inn onto the road to Kirk. |
 | `rest` | `r` | Let the hour pass. |
+| `undo` | `u` | Take back your last move, and all that followed from it. Type it again for the move before. |
 | `weather` | `w` | See your odds of each wind on each night to come, and each rival's last hint. |
 | `dawn` | `d` | See tomorrow's roads after each wind that may blow, if nobody moves again today. |
 | `dawn pack kirk` | `d p k` | See the same as if you had made that move, without making it. |
 | `look`, `help`, `quit` | `l`, `?`, `q` | See the board or the rules, or stop. |
 
 Only hauling, packing, shoveling and resting take time.
+
+`undo` is free, and there's no redo. It can't go back over a night whose wind you didn't know, since
+you'd then play that day knowing it. That leaves your own night, and night 6, which has the one wind
+that's left. So on any other day, take care in the last hour. The race's last move stands too.
 
 A breeze melts 3 and a gale 5 from the roads that lie open to it, and either melts 1 from the rest.
 A breeze and a gale each blow once from the west, the south and the east.
@@ -77,18 +82,28 @@ The race:
   just when all have had 28.
 
 A whole session, whatever you type (src/history.stet spells it out):
-- The game changes only by those moves and nights. It's finished just when you quit or the race ends.
-- The talk starts blank, and changes only by reading each move that's played and each wind that blows.
-  So a secret can reach it early only through its carter's moves.
+- The game changes only by those moves and nights, or by `undo`. It's finished just when you quit or
+  the race ends.
+- The talk starts blank, and is built only by reading each move and each wind that hasn't been taken
+  back. So a secret can reach it early only through its carter's moves.
 - Each rival's move is legal, and is chosen from that talk and the rival's own view. A view is the
   same whatever the winds that its carter wasn't told and that haven't blown.
-- A line that's read as a legal move is played, for your carter. Any other line, such as `weather` or
-  `dawn`, changes nothing in the game or the talk. Your turn only passes by itself if you're stranded.
+- A line that's read as a legal move is played, for your carter. Any other line but `undo`, such as
+  `weather` or `dawn`, changes nothing in the game or the talk. Your turn only passes by itself if
+  you're stranded.
 - The board and the answers to `weather` and `dawn` rest only on your own view, who knows which night,
   the talk and the hints. The line that tells of a move depends on nothing hidden, and the news of a
   night only on the wind that blew.
 - A rival's hint has the day, hour and side of their last move that passed the test for "Heads turn".
   The test itself is only tested.
+
+Taking back a move (src/hindsight.stet and `Session.answer` spell it out):
+- `undo` puts all back as it was when you typed your last move: the race, the talk, the hints and the
+  moves that are left to take back. So the race goes on as if you had never made it.
+- It does so just when there's such a move, and no night has passed since but your own or night 6.
+  Otherwise it changes nothing.
+- The nights that it takes back tell you nothing: the same forecasts fit your secret and the winds that
+  have blown, before it and after. You do still remember how your rivals moved.
 
 Tomorrow's roads, if nobody touches the snow again that day (src/foresight.stet spells it out):
 - Neither the talk nor your odds ever rule out the winds that will blow. A chance is 0% just when no
@@ -122,6 +137,8 @@ Tomorrow's roads, if nobody touches the snow again that day (src/foresight.stet 
 - The percentages from 1 to 99, and that each chance is printed where it belongs.
 - That the printed `dawn` comes true, that `dawn MOVE` prints what `dawn` does after that move, and that
   the board has the warning just when it's due. The tests read what's printed over whole races.
+- That `undo` is refused over a night only if `weather` hadn't given its wind as 100%, and that a race
+  without `undo` is the same as before. The tests have the scores of three old races.
 - Who goes first after day 1, which reason a refusal gives, reading commands, and the words that are
   printed.
 - That the program plays one session to its end, gives it each line and prints each answer.
