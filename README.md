@@ -86,37 +86,40 @@ A whole session, whatever you type (src/history.stet spells it out):
   the race ends.
 - The talk starts blank, and is built only by reading each move and each wind that hasn't been taken
   back. So a secret can reach it early only through its carter's moves.
-- Each rival's move is legal, and is chosen from that talk and the rival's own view. A view is the
-  same whatever the winds that its carter wasn't told and that haven't blown.
+- Each rival's move is legal, and is chosen from only the talk and that rival's *view*: the roads, the
+  sleds, the winds that have blown and their own secret.
 - A line that's read as a legal move is played, for your carter. Any other line but `undo`, such as
-  `weather` or `dawn`, changes nothing in the game or the talk. Your turn only passes by itself if
-  you're stranded.
+  `weather` or `dawn`, changes nothing in the game or the talk.
+- Your turn only passes by itself if you're stranded, with every road at your place bare.
 - The board and the answers to `weather` and `dawn` rest only on your own view, who knows which night,
   the talk and the hints. The line that tells of a move depends on nothing hidden, and the news of a
   night only on the wind that blew.
-- A rival's hint has the day, hour and side of their last move that passed the test for "Heads turn".
-  The test itself is only tested.
+- A rival's last hint has the day and hour of their latest move that counted as a hint, and the
+  direction of the wind that it pointed to. Which moves count is only tested.
 
 Taking back a move (src/hindsight.stet and `Session.answer` spell it out):
 - `undo` puts all back as it was when you typed your last move: the race, the talk, the hints and the
   moves that are left to take back. So the race goes on as if you had never made it.
-- It does so just when there's such a move, and no night has passed since but your own or night 6.
-  Otherwise it changes nothing.
-- The nights that it takes back tell you nothing: the same forecasts fit your secret and the winds that
-  have blown, before it and after. You do still remember how your rivals moved.
+- At any "Your move?", `undo` works if you have a move to take back, and no night has passed since
+  then but your own or night 6. Otherwise it changes nothing. You aren't asked while you're stranded,
+  though, so on any day a move that strands you may stand for good (see REVIEWS.md).
+- `undo` only takes back a wind that you could already be sure of. You do still remember how your
+  rivals moved, and that can all but give away their secrets.
 
-Tomorrow's roads, if nobody touches the snow again that day (src/foresight.stet spells it out):
-- Neither the talk nor your odds ever rule out the winds that will blow. A chance is 0% just when no
-  order of the winds that's still possible has it, and 100% just when they all do.
-- Among the mornings that are worked out for `dawn` is one for the wind that blows. It isn't at 0%, and
-  its roads are just the ones that you wake to.
+Your odds and the talk:
+- 0% is for the impossible, and 100% for the certain. It's proved that a wind at 0% never blows that
+  night, and that one at 100% always does. That every impossible wind gets 0%, and every certain one
+  100%, is only tested. So is adding your secret to your odds.
+
+Tomorrow's roads, if nobody packs or shovels again that day (src/foresight.stet spells it out):
+- `dawn` works out the roads for the wind that does blow, and they're just the ones that you wake to.
 - If you stay put, you don't wake cut off after a chance of 0% or when no warning is due, and you do
   after a chance of 100%. Finding a way over the snow is only tested.
 
 ## Where the proofs stop
 - They say what a rival is given, and not that it makes good use of it.
-- They start from the command that a line was read as, and end before the words. What a move reports
-  is proved to be what happened, but putting that into a sentence is only tested.
+- They don't cover reading what you type, or putting the answers into words and tables. What a move
+  reports is proved to be what happened, but the sentence that tells of it is only tested.
 - They hold for any deal, so they don't say that the weather is hard to guess. Anyone who has the seed
   can know it all.
 - They cover calls that return. They don't show that the program never panics, or that the rivals
