@@ -42,3 +42,30 @@ None of these breaks a written rule.
 - **A rival can strand you for the week with no warning.** With `--seed 22`, after
   `k, m, k, a, k, m, i, a, k, m, i`, the board has no warning and `d a` gives 0%. After `a`, Rut digs up
   your last road the next morning, and the race runs to its end.
+
+## 2027-01-09, a second look: the rivals, the odds and the terminal
+**I found no new bug.** The bug above is still there.
+
+**What I tried.** I read the code, and played 2,000 races of plain hauling, resting and random moves, asking for
+`weather` at every turn.
+- All 135,647 hauls were called detours just when a separate model said so, and each hint quoted the
+  move that was made at its day and hour.
+- The odds from 1% to 99% are honest. In a day's last hour, winds given 10-19% blew 10% of the time,
+  50-59% blew 55%, 70-79% blew 79%, and 90-99% blew 99%. Four hints in five named the right side.
+- Your seat is fair. In 4,000 more races I typed the moves that a rival would choose in your place.
+  You won or shared 30%, Marit 25%, Oskar 30% and Rut 36%.
+- I also tried a real terminal (an arrow key, backspace, Ctrl-D in mid-line, Ctrl-C), a folder as
+  input, a line of 100 MB, the game piped into itself, and 3,000 undos, over which memory didn't grow.
+
+### Gaps for the owner to decide
+None of these breaks a written rule.
+- **A rival can give up for the week while it could still deliver.** With `--seed 250`, type `i, m, i, a`
+  three times and then `r` eight times. On day 4 Marit is level with you, at Birch with 5 logs. She could
+  haul to Kirk, shovel twice onto Kirk-Mill and deliver 4 that day, but she rests for all 16 turns
+  that are left. In 18 of the 2,000 races, a rival rested to the end from a morning when, as the snow lay,
+  it could have delivered that day.
+- **`weather` repeats a hint that can't be true, and doesn't say so.** With `--seed 154`, after
+  `i, m, i, a, w`, Rut's hint from this same hour is of a west wind, while the table gives both west winds 0%
+  on Rut's night. NOTES.md allows it. It was so for 128 of 13,379 hints when they were first shown.
+- **Ctrl-C loses a fresh week for good.** It ends the game without showing the seed, so that week can't be
+  raced again. `quit` and Ctrl-D both show it.
