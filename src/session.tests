@@ -748,3 +748,70 @@ test "turns that passed by themselves go with the move before, unless any of the
     expect session.answer("u") == taken_back(before.look()) and session.is_like(before)
   }
 }
+
+// Returns a board's first line and its last.
+fn heading_and_prompt(lines: [Text]) -> (Text, Text) {
+  heading = lines.first_where(line => line.starts_with("Day ")) else panic("a board is shown")
+  (heading, lines[lines.size - 1])
+}
+
+fn stranded_at(place: Str) -> Text { "You're stranded at {place}, where every road is bare." }
+
+// With seed 482 you lead on day 5, and night 5 is yours. The last `a` should have been `p a`.
+fn before_slip() -> Session { after(482, "i, m, i, a,".repeat(4) + "i, m, i") }
+
+test "a slip that strands you stops the game, and can be taken back" {
+  var session = before_slip()
+  var lines = session.answer("a")
+  expect not session.is_finished()
+  expect heading_and_prompt(lines)
+    == ("Day 6 of 7, hour 1 of 4", "{stranded_at("Aspen")} Your move?")
+  expect session.answer("i") == ["Aspen-Inn is bare. It's no use until snow is shoveled onto it."]
+  shown = session.answer("look")
+  expect lines.last_items(shown.size) == shown
+
+  lines = session.answer("u")
+  expect lines == taken_back(before_slip().look()) and lines[2] == "Day 5 of 7, hour 4 of 4"
+  expect session.game.race.sled(:you).place == :inn
+
+  for line in "p a, a, p i, i, m, i, a, i, m".split(',') { lines = session.answer(line) }
+  expect lines.last() == "You win!"
+  expect session.game.race.sled(:you).delivered == 28
+  expect session.game.race.sled(:rut).delivered == 25
+}
+
+test "once you've rested where you're stranded, your turns pass by themselves" {
+  var session = before_slip()
+  _ = session.answer("a")
+  expect not session.is_finished()
+
+  lines = session.answer("r")
+  expect lines[0] == "You rest." and lines.count(line => line == stranded_at("Aspen")) == 7
+  expect session.is_finished()
+  expect session.game.race.sleds.map(sled => sled.delivered) == [22, 21, 16, 25]
+}
+
+test "the game stops again if you're stranded again after a road has opened" {
+  var session = after(4, "i, e" + ", r".repeat(11))
+  stop = "{stranded_at("Elm")} Your move?"
+  expect heading_and_prompt(session.answer("r")) == ("Day 4 of 7, hour 3 of 4", stop)
+
+  reopened = session.answer("r")
+  expect reopened.count(line => line == stranded_at("Elm")) == 2
+  expect reopened.any(line => line.starts_with("Rut shovels") and line.contains("onto Elm-Tarn"))
+  expect heading_and_prompt(reopened)
+    == ("Day 5 of 7, hour 2 of 4", "You're at Elm with 5 logs, next to Tarn, Inn. Your move?")
+
+  for _ in 0..2 { _ = session.answer("r") }
+  expect heading_and_prompt(session.answer("r")) == ("Day 6 of 7, hour 1 of 4", stop)
+  expect session.answer("u")[2] == "Day 5 of 7, hour 4 of 4"
+}
+
+test "a move stands if you're stranded by a wind that you didn't know" {
+  var session = after(3, "r" + ", r".repeat(10))
+  lines = session.answer("r")
+  expect not session.is_finished()
+  expect heading_and_prompt(lines)
+    == ("Day 4 of 7, hour 1 of 4", "{stranded_at("Aspen")} Your move?")
+  expect session.answer("u") == move_stands
+}
