@@ -123,6 +123,13 @@ pub spec fn is_allowed(race: Race, move: Move) -> Bool {
   }
 }
 
+// Every road at the carter's place is bare.
+pub spec fn has_only_bare_roads(race: Race, carter: Carter) -> Bool {
+  every road: Road {
+    if ends_at(road, race.sleds[Int(carter)].place) { race.snow.depths[Int(road)] == 0 }
+  }
+}
+
 spec fn ends_at(road: Road, place: Place) -> Bool {
   road.one_end == place or road.other_end == place
 }

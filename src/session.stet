@@ -9,7 +9,7 @@ import ./history { Step, is_last_hint, is_played_next, is_unprompted, leads_to }
 import ./hunch { Hunch }
 import ./morning
 import ./outlook
-import ./race { Carter, Move, Race, carter_count, is_allowed, turns_had }
+import ./race { Carter, Move, Race, carter_count, has_only_bare_roads, is_allowed, turns_had }
 import ./rival { Hint }
 import ./route
 import ./story
@@ -66,6 +66,15 @@ pub fn Session.look(self) -> List<Text> {
   view = @game.view(:you)
   prompt = story.prompt(view.race.sled(:you))
   board.draw(view, @game.secret_nights) + outlook.warning(view, @talk) + [prompt]
+}
+
+// A player who's stranded is told so where they're asked.
+pub proof fn board_tells_of_stranding(session: Session) {
+  require has_only_bare_roads(session.game.race, :you)
+
+  claim if session.look() returns lines {
+    lines.last() == story.stranded(session.game.race.sled(:you).place) + " Your move?"
+  }
 }
 
 fn Session.weather(self) -> List<Text> {
@@ -128,6 +137,15 @@ pub fn Session.answer(edit self, line: Str) -> List<Text> {
     identical(self, Session { ..earlier.value, has_quit: @has_quit })
   } else {
     identical(self, Session { ..old self, has_quit: @has_quit })
+  }
+
+  // No turn of the player's passes by itself unless they rested while they were stranded. Until the
+  // race ends, every move is answered with the board on which they're asked again.
+  claim if command.parse(line, (old @game.race).sled(:you).place) returns :play(move)
+      and is_allowed(old @game.race, move) {
+    (turns_had(@game.race, :you) == turns_had(old @game.race, :you) + 1
+        or (has_only_bare_roads(old @game.race, :you) and move == :rest))
+      and (@is_finished() or result.last_items(@look().size) == @look())
   }
 
   claim @has_quit
