@@ -1,12 +1,7 @@
 # Notes
 
 ## Open questions about the spec
-- Should `undo` go back over a night whose wind you didn't know? The ticket takes back a move with "all
-  that followed from it", but you'd then play that day again knowing the wind, which breaks rule 4. So
-  for now it's refused, and a slip in a day's last hour stands on four of the six nights. Asking before
-  such a night falls would cure that, but would change races that have no `undo`.
-- Should the race's last move be open to `undo`? For now the program ends there, as it always has, and
-  shows the seed.
+None.
 
 ## Rules that must always hold
 1. A sled never travels a bare road.
@@ -23,7 +18,9 @@
 9. Asking takes no time and tells my rivals nothing. The same seed and moves give the same race,
    whatever I ask.
 10. Once a move is taken back, the race goes on just as if I had never made it.
-11. With the same seed and moves, a race without `undo` is the same as before there was one.
+11. With the same seed and moves, and a `rest` at each stop for being stranded, a race without `undo` is
+    the same as before there was one.
+12. No turn of mine passes by itself until I've been shown that I'm stranded, and have rested.
 
 ## Other rules
 - You move first on day 1, and each day the next carter does.
@@ -35,7 +32,8 @@
   part load.
 - A bare road can't be packed. Snow may be shoveled onto a bare road, which opens it, or onto a packed
   one, which stays packed.
-- If every road at your place is bare, your turns pass by themselves until a rival shovels one open.
+- Being stranded is judged only on your own turns. A road that opens and goes bare again between two of
+  them brings no new stop.
 - A haul is called a detour if another road would reach the sled's goal sooner, or as soon over deeper
   snow. The goal is the mill for a sled with logs, and home for an empty one.
 - Rivals weigh the next two nights' winds, so they use or read a later secret only as a wind that won't
@@ -59,9 +57,11 @@
   which has the one wind that's left. Any other night's wind is a rival's secret, or on night 1 narrows
   their secrets down. After one of those, `undo` gets
   `You can't take back that move, since you've seen a wind that you didn't know.`
-- Turns that passed by themselves aren't moves of yours. `undo` takes them back with the move before.
+- Nothing asks you before a night falls whose wind you don't know.
+- Turns that passed by themselves aren't moves of yours. `undo` takes them back with the `rest` before.
 - The rivals' moves that you saw before an `undo` are yours to remember, but leave the talk and the hints.
 - Carters who tie for the most logs share the win.
 - Commands ignore case, and any word may be cut short. An empty line shows the board again.
 - The end of the input quits. The seed is shown only at the end, since it gives away the forecast.
-  A fresh one has up to 19 digits, so that it can't be worked out from the board.
+  Ctrl-C ends the program without it. A fresh seed has up to 19 digits, so that it can't be worked out
+  from the board.

@@ -47,7 +47,12 @@ Only hauling, packing, shoveling and resting take time.
 
 `undo` is free, and there's no redo. It can't go back over a night whose wind you didn't know, since
 you'd then play that day knowing it. That leaves your own night, and night 6, which has the one wind
-that's left. So on any other day, take care in the last hour. The race's last move stands too.
+that's left. So on any other day, take care in the last hour. A move also stands if the race ends
+before you're asked again.
+
+You're *stranded* if every road at your place is bare. On the first such turn the game stops and shows
+the board, where `rest` is the only move, but `undo` and the other commands work as usual. Once you've
+rested, your turns pass by themselves until a road opens.
 
 A breeze melts 3 and a gale 5 from the roads that lie open to it, and either melts 1 from the rest.
 A breeze and a gale each blow once from the west, the south and the east.
@@ -90,7 +95,9 @@ A whole session, whatever you type (src/history.stet spells it out):
   sleds, the winds that have blown and their own secret.
 - A line that's read as a legal move is played, for your carter. Any other line but `undo`, such as
   `weather` or `dawn`, changes nothing in the game or the talk.
-- Your turn only passes by itself if you're stranded, with every road at your place bare.
+- Your turn only passes by itself if you're stranded, and your last move was a rest while you were
+  stranded. Until the race ends, every move is answered with the board on which you're asked again, and
+  a stranded player's board ends by saying so.
 - The board and the answers to `weather` and `dawn` rest only on your own view, who knows which night,
   the talk and the hints. The line that tells of a move depends on nothing hidden, and the news of a
   night only on the wind that blew.
@@ -101,8 +108,7 @@ Taking back a move (src/hindsight.stet and `Session.answer` spell it out):
 - `undo` puts all back as it was when you typed your last move: the race, the talk, the hints and the
   moves that are left to take back. So the race goes on as if you had never made it.
 - At any "Your move?", `undo` works if you have a move to take back, and no night has passed since
-  then but your own or night 6. Otherwise it changes nothing. You aren't asked while you're stranded,
-  though, so on any day a move that strands you may stand for good (see REVIEWS.md).
+  then but your own or night 6. Otherwise it changes nothing.
 - `undo` only takes back a wind that you could already be sure of. You do still remember how your
   rivals moved, and that can all but give away their secrets.
 
@@ -142,6 +148,7 @@ Tomorrow's roads, if nobody packs or shovels again that day (src/foresight.stet 
   the board has the warning just when it's due. The tests read what's printed over whole races.
 - That `undo` is refused over a night only if `weather` hadn't given its wind as 100%, and that a race
   without `undo` is the same as before. The tests have the scores of three old races.
+- That you aren't asked again while you stay stranded.
 - Who goes first after day 1, which reason a refusal gives, reading commands, and the words that are
   printed.
 - That the program plays one session to its end, gives it each line and prints each answer.

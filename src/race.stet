@@ -95,6 +95,12 @@ pub fn Race.is_over(self) -> Bool { @is_dusk() and @day() >= day_count }
 // Everyone moves once an hour, and each day the next carter goes first.
 pub fn Race.mover(self) -> Carter { Carter.all[(@past_winds.size + @turns_today) % carter_count] }
 
+pub fn Race.is_stranded(self, carter: Carter) -> Bool {
+  claim result == has_only_bare_roads(self, carter)
+
+  roads_at(@sled(carter).place).all(road => @snow.is_bare(road))
+}
+
 // Returns why the carter whose turn it is can't make this move, or none if they can.
 pub fn Race.refusal(self, move: Move) -> Refusal? {
   claim (result is none) == is_allowed(self, move)

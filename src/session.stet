@@ -64,7 +64,7 @@ pub fn Session.is_finished(self) -> Bool {
 // Returns what to show before the player's move.
 pub fn Session.look(self) -> List<Text> {
   view = @game.view(:you)
-  prompt = story.prompt(view.race.sled(:you))
+  prompt = story.prompt(view.race)
   board.draw(view, @game.secret_nights) + outlook.warning(view, @talk) + [prompt]
 }
 
@@ -180,7 +180,7 @@ pub fn Session.answer(edit self, line: Str) -> List<Text> {
         lines.push(story.rumor(rumor))
       }
 
-      lines + @play_until_player_can_choose()
+      lines + @play_until_player_is_asked(was_stranded: before.game.race.is_stranded(:you))
     }
   }
 }
@@ -194,6 +194,11 @@ spec fn Session.may_play(self, move: Move) -> Bool {
 // Makes the mover's move, and lets everyone read it. A refused move isn't seen.
 fn Session.play(edit self, move: Move) -> List<Text> {
   proved require @may_play(move)
+
+  claim if succeeds {
+    turns_had(@game.race, :you)
+      == turns_had(old @game.race, :you) + if (old @game.race).mover() == :you { 1 } else { 0 }
+  }
 
   // A new hint has the line that's printed.
   claim every at, last in @last_hints {
@@ -238,9 +243,12 @@ fn Session.pass_night(edit self) -> List<Text> {
   story.night(night, wind, dusk, @game.race.snow)
 }
 
-fn Session.play_until_player_can_choose(edit self) -> List<Text> {
-  claim @game.race.is_over() or @is_players_turn()
+// `was_stranded` is of the turn that the player has just taken. A player who's newly stranded has
+// only one move, but is asked all the same, since they may want to take back the one before.
+fn Session.play_until_player_is_asked(edit self, was_stranded: Bool) -> List<Text> {
+  claim @game.race.is_over() or (@is_players_turn() and result.last_items(@look().size) == @look())
   claim is_unprompted(old @steps, @steps)
+  claim was_stranded or turns_had(@game.race, :you) == turns_had(old @game.race, :you)
 
   var lines = List<Text>()
   while not @game.race.is_over() {
@@ -249,7 +257,7 @@ fn Session.play_until_player_can_choose(edit self) -> List<Text> {
     if carter != :you {
       move = rival.choose(@game.view(carter), @talk)
       lines.append(@play(move) catch _ { panic("a rival only chooses legal moves") })
-    } else if @game.race.legal_moves() == [:rest] {
+    } else if was_stranded and @game.race.is_stranded(:you) {
       _ = @play(:rest) catch _ { panic("resting is always legal") }
       lines.push(story.stranded(@game.race.sled(:you).place))
     } else {

@@ -359,11 +359,12 @@ test "asking changes nothing else that's printed, and the last day has nothing t
   expect last_day_turns == 4
 }
 
-// These scores are from before the game had `weather` and `dawn`.
+// These scores are from before the game had `weather` and `dawn`, or stopped for a stranded player.
 test "a seed and its moves give the race that they always have" {
   (seed, scores) = each((5, [16, 26, 28, 23]), (285, [15, 27, 9, 29]), (1, [9, 28, 30, 30]))
   var session = Session(seed)
   for line in "i, m, p i, i, a, r,".repeat(28).split(',') {
+    if not session.is_finished() and session.game.race.is_stranded(:you) { _ = session.answer("r") }
     if not session.is_finished() { _ = session.answer(line) }
   }
 
@@ -727,7 +728,7 @@ test "a race with undo is the race of the moves that stand, and no new wind is t
 
 // In these weeks you wait at a rival's woodlot, are stranded, and have a road shoveled open again.
 // You know night 3, 4, 5, 3 and 5 of them.
-test "turns that passed by themselves go with the move before, unless any of their winds was new" {
+test "turns that passed by themselves go with the rest before, unless any of their winds was new" {
   (seed, way, rests, nights, stands) = each(
     (314, "k, b", 18, 0, false),
     (82, "k, b", 13, 1, false),       // Night 4 passes.
@@ -737,14 +738,17 @@ test "turns that passed by themselves go with the move before, unless any of the
   )
   var session = after(seed, way + ", r".repeat(rests))
   before = copy session
-  lines = session.answer("r")
-  expect lines.any(line => line.starts_with("You're stranded"))
-  expect lines.count(line => line.starts_with("*** Night")) == nights
+  until_stop = session.answer("r")
+  stop = copy session
+  passed = session.answer("r")
+  expect passed.any(line => line.starts_with("You're stranded") and line.ends_with("bare."))
+  expect (until_stop + passed).count(line => line.starts_with("*** Night")) == nights
 
   reopened = copy session
   if stands {
     expect session.answer("u") == move_stands and session.is_like(reopened)
   } else {
+    expect session.answer("u") == taken_back(stop.look()) and session.is_like(stop)
     expect session.answer("u") == taken_back(before.look()) and session.is_like(before)
   }
 }
@@ -814,4 +818,45 @@ test "a move stands if you're stranded by a wind that you didn't know" {
   expect heading_and_prompt(lines)
     == ("Day 4 of 7, hour 1 of 4", "{stranded_at("Aspen")} Your move?")
   expect session.answer("u") == move_stands
+}
+
+test "the game stops at the first turn of each stranding, and passes just the others" {
+  seed = each(1..=8)
+  var session = Session(seed), rng = random.new(seed), turns = 0, was_stranded = false
+  while not session.is_finished() {
+    moves = typed_moves(session.game.race)
+    is_stranded = moves == ["rest"]
+    expect session.look().last()?.starts_with("You're stranded") == is_stranded
+    expect not (is_stranded and was_stranded)
+
+    lines = session.answer(rng.choice(moves) else panic("resting is always legal"))
+    passed = lines.count(line => line.ends_with("where every road is bare."))
+    expect is_stranded or passed == 0
+    turns += 1 + passed
+    was_stranded = is_stranded
+  }
+
+  expect turns == 28
+}
+
+// Marit waits at Kirk until the last day, when your road there is the only one left. In the third
+// hour she digs it up to reach the mill.
+test "the game stops for a stranding even on your last turn" {
+  var depths: [Size; road_count] = [0; road_count]
+  depths[Int(Road.aspen_kirk)] = 15  // The week melts 12.
+  depths[Int(Road.birch_kirk)] = 5
+  game = Game(Snow.of(depths, [Side.west; road_count]), Forecast.of(Wind.all), [2, 3, 4, 5])
+  var session = Session { game, talk: Hunch() }
+  for move in [Move.rest, :haul(:birch_kirk)] { _ = session.game.play(move) }
+  while session.game.race.day() < 7 or session.game.race.turns_today < 10 {
+    if session.game.race.is_dusk() {
+      _ = session.pass_night()
+    } else {
+      _ = session.game.play(:rest)
+    }
+  }
+
+  expect heading_and_prompt(session.answer("r"))
+    == ("Day 7 of 7, hour 4 of 4", "{stranded_at("Aspen")} Your move?")
+  expect session.answer("r").last() == "Marit wins!"
 }

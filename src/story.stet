@@ -107,7 +107,10 @@ fn road_news(opening: Str, roads: [Road]) -> List<Text> {
   wrapping.at_spaces(news, line_width, word => F64(word.size))
 }
 
-pub fn prompt(sled: Sled) -> Text {
+pub fn prompt(race: Race) -> Text {
+  sled = race.sled(:you)
+  if race.is_stranded(:you) { return stranded(sled.place) + " Your move?" }
+
   cargo = if sled.logs == 0 { "an empty sled" } else { logs(sled.logs) }
   neighbors = roads_at(sled.place).map(road => road.beyond(sled.place).title)
   "You're at {sled.place.title} with {cargo}, next to {neighbors.join(", ")}. Your move?"
