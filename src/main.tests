@@ -77,3 +77,22 @@ test "the seed isn't shown until the last line" with scenarios {
     expect output.count("987654321") == 1 and output.ends_with("--seed 987654321\n")
   })
 }
+
+test "a stray q doesn't throw the race away" with scenarios {
+  with_tool(() => {
+    output =
+      run_command("--seed 5", input: "i\nm\ni\nq\nQU\nqui\nq now\nd q\nlook\nQUIT\nlook\n").stdout
+    [.., refusals_and_board, ending] =
+      output.split_text("Your move?\n").list() else panic("it asked")
+    expect refusals_and_board.lines().first_items(6) == [
+      "To give up the race, type quit in full.",
+      "To give up the race, type quit in full.",
+      "To give up the race, type quit in full.",
+      "Write it as: quit",
+      "Write it as: dawn [MOVE]",
+      "Day 1 of 7, hour 4 of 4",
+    ]
+    expect ending
+      == "You unhitch your horse and walk home.\nTo race this week again, use --seed 5\n"
+  })
+}
