@@ -32,6 +32,9 @@ fn road_named(word: Str, here: Place) -> Road {
 
 // `here` is where the player's sled is. Any word may be cut short, and a place alone means a haul.
 pub fn parse(line: Str, here: Place) -> Command {
+  // Quitting can't be undone, so no slip may do it.
+  claim (succeeds and result == :quit) == (line.lower_ascii().words().list() is ["quit"])
+
   lower = line.lower_ascii()
   parse_words(lower.words().list(), here)
 }
