@@ -61,7 +61,8 @@ None.
 - Turns that passed by themselves aren't moves of yours. `undo` takes them back with the `rest` before.
 - The rivals' moves that you saw before an `undo` are yours to remember, but leave the talk and the hints.
 - Carters who tie for the most logs share the win.
-- Commands ignore case, and any word may be cut short. An empty line shows the board again.
+- Commands ignore case, and any word but `quit` may be cut short. `q`, `qu` or `qui` alone gets
+  `To give up the race, type quit in full.` An empty line shows the board again.
 - The end of the input quits. The seed is shown only at the end, since it gives away the forecast.
   Ctrl-C ends the program without it. A fresh seed has up to 19 digits, so that it can't be worked out
   from the board.

@@ -41,7 +41,8 @@ bare ones with dots, and carters by their initials. Name a road by the place at 
 | `weather` | `w` | See your odds of each wind on each night to come, and each rival's last hint. |
 | `dawn` | `d` | See tomorrow's roads after each wind that may blow, if nobody moves again today. |
 | `dawn pack kirk` | `d p k` | See the same as if you had made that move, without making it. |
-| `look`, `help`, `quit` | `l`, `?`, `q` | See the board or the rules, or stop. |
+| `look`, `help` | `l`, `?` | See the board or the rules. |
+| `quit` | | Give up the race. It has to be typed in full. |
 
 Only hauling, packing, shoveling and resting take time.
 
@@ -87,8 +88,8 @@ The race:
   just when all have had 28.
 
 A whole session, whatever you type (src/history.stet spells it out):
-- The game changes only by those moves and nights, or by `undo`. It's finished just when you quit or
-  the race ends.
+- The game changes only by those moves and nights, or by `undo`. It's finished just when you type the
+  whole word `quit`, or the race ends.
 - The talk starts blank, and is built only by reading each move and each wind that hasn't been taken
   back. So a secret can reach it early only through its carter's moves.
 - Each rival's move is legal, and is chosen from only the talk and that rival's *view*: the roads, the
@@ -124,8 +125,9 @@ Tomorrow's roads, if nobody packs or shovels again that day (src/foresight.stet 
 
 ## Where the proofs stop
 - They say what a rival is given, and not that it makes good use of it.
-- They don't cover reading what you type, or putting the answers into words and tables. What a move
-  reports is proved to be what happened, but the sentence that tells of it is only tested.
+- They don't cover reading what you type, apart from `quit`, or putting the answers into words and
+  tables. What a move reports is proved to be what happened, but the sentence that tells of it is only
+  tested.
 - They hold for any deal, so they don't say that the weather is hard to guess. Anyone who has the seed
   can know it all.
 - They cover calls that return. They don't show that the program never panics, or that the rivals
@@ -151,7 +153,8 @@ Tomorrow's roads, if nobody packs or shovels again that day (src/foresight.stet 
 - That you aren't asked again while you stay stranded.
 - Who goes first after day 1, which reason a refusal gives, reading commands, and the words that are
   printed.
-- That the program plays one session to its end, gives it each line and prints each answer.
+- That the program plays one session to its end, gives it each line and prints each answer, and that the
+  end of the input quits.
 
 ## What's checked at run time
 A call panics if a move comes at dusk, if a night comes early or after the last day, if a forecast

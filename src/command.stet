@@ -4,7 +4,12 @@ import ./valley { Place, Road, road_between }
 
 pub type Command = play(Move) | undo | weather | dawn(Move?) | look | help | quit
 
-pub type Mistake = not_a_command | wrong_places(Verb) | not_a_place | no_road_to(Place)
+pub type Mistake =
+  | not_a_command
+  | wrong_places(Verb)
+  | not_a_place
+  | no_road_to(Place)
+  | partial_quit
 
 // Where two begin with the same letters, the earlier one wins.
 pub table Verb | usage: Str         | is_move: Bool {
@@ -30,7 +35,8 @@ fn road_named(word: Str, here: Place) -> Road {
   road_between(here, place) else fail Mistake.no_road_to(place)
 }
 
-// `here` is where the player's sled is. Any word may be cut short, and a place alone means a haul.
+// `here` is where the player's sled is. Any word but `quit` may be cut short, and a place alone
+// means a haul.
 pub fn parse(line: Str, here: Place) -> Command {
   // Quitting can't be undone, so no slip may do it.
   claim (succeeds and result == :quit) == (line.lower_ascii().words().list() is ["quit"])
@@ -58,7 +64,8 @@ fn parse_words(words: [Str], here: Place) -> Command {
     (:dawn, move) => :dawn(move_after_dawn(move, here))
     (:look, []) => :look
     (:help, []) => :help
-    (:quit, []) => :quit
+    (:quit, []) if first == "quit" => :quit
+    (:quit, []) => fail Mistake.partial_quit
     else => fail Mistake.wrong_places(verb)
   }
 }

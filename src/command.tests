@@ -9,7 +9,7 @@ expect parse(each("weather", "w", "WEA"), :mill) == :weather
 expect parse(each("dawn", "d", "DA"), :mill) == :dawn(none)
 expect parse(each("look", "l", "", "  "), :mill) == :look
 expect parse(each("help", "h", "he", "?"), :mill) == :help
-expect parse(each("quit", "q"), :mill) == :quit
+expect parse(each("quit", "QUIT", " Quit\t"), :mill) == :quit
 
 expect parse(each("dance", "undone", "kirk inn", "é"), :aspen) fails :not_a_command
 expect parse("haul oslo", :aspen) fails :not_a_place
@@ -18,7 +18,8 @@ expect parse("pack aspen", :aspen) fails :no_road_to(:aspen)
 expect parse(each("shovel kirk", "shovel kirk inn kirk"), :aspen) fails :wrong_places(:shovel)
 expect parse("haul", :aspen) fails :wrong_places(:haul)
 expect parse(each("undo 2", "u k"), :aspen) fails :wrong_places(:undo)
-expect parse("quit now", :aspen) fails :wrong_places(:quit)
+expect parse(each("quit now", "q now"), :aspen) fails :wrong_places(:quit)
+expect parse(each("q", "QU", " qui "), :aspen) fails :partial_quit
 
 expect parse(each("dawn haul kirk", "d h k", "d k", " DAWN\tKirk"), :aspen)
   == :dawn(Move.haul(:aspen_kirk))

@@ -14,6 +14,7 @@ test "a line that isn't a legal move costs nothing" {
     "look",
     "help",
     "dance",
+    "q",
     "haul mill",
     "shovel inn inn",
     "pack kirk",

@@ -123,6 +123,7 @@ pub fn mistake(mistake: Mistake, here: Place) -> Text {
     :not_a_place => "The places are {Place.all.map(place => place.title).join(", ")}."
     :no_road_to(place) if place == here => "You're at {here.title}. Name a road by its far end."
     :no_road_to(place) => "No road runs from {here.title} to {place.title}."
+    :partial_quit => "To give up the race, type quit in full."
   }
 }
 
