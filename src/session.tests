@@ -861,3 +861,13 @@ test "the game stops for a stranding even on your last turn" {
     == ("Day 7 of 7, hour 4 of 4", "{stranded_at("Aspen")} Your move?")
   expect session.answer("r").last() == "Marit wins!"
 }
+
+test "a rival who's cut off from the mill digs a way through" {
+  var session = after(250, "i, m, i, a,".repeat(3))
+  day_four = ["r", "r", "r", "r"].flat_map(line => session.answer(line))
+  hers = day_four.filter(line => line.starts_with("Marit ") and not line.contains("knows"))
+  expect hers[0] == "Marit hauls to Kirk, spilling 1 log on thin snow."
+  expect hers[1..3].all(line => line.ends_with("onto Kirk-Mill (east)."))
+  expect hers[3] == "Marit hauls to Mill, delivering 4 logs."
+  expect session.game.race.sled(:marit).delivered == 17
+}
