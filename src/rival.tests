@@ -1,7 +1,9 @@
+import random
 import ./game { Game, Secret }
+import ./race { Carter }
 import ./snow { Snow }
-import ./valley { Road, road_count }
-import ./weather { Side }
+import ./valley { Place, Road, road_count, roads_at }
+import ./weather { Forecast, Side }
 
 const first_winds: [Wind; 4] = [:south_breeze, :south_gale, :east_breeze, :west_breeze]
 
@@ -90,4 +92,92 @@ test "computer carters play a whole week legally, and all deliver timber" {
   }
 
   expect game.race.sleds.all(sled => sled.delivered >= 10)
+}
+
+// A plain model of a sled that has the roads to itself. Returns the most logs that hauling and
+// shoveling could bring to the mill in these hours.
+fn most_logs(snow: Snow, place: Place, logs: Int, home: Place, hours: Int) -> Int {
+  if hours == 0 { return 0 }
+  var most = 0
+  for road in roads_at(place).filter(road => snow.depth(road) > 0) {
+    next = road.beyond(place)
+    borne = min(logs, snow.depth(road))
+    most = max(
+      most,
+      if next == :mill {
+        borne + most_logs(snow, next, 0, home, hours - 1)
+      } else {
+        most_logs(snow, next, if next == home { 5 } else { borne }, home, hours - 1)
+      },
+    )
+
+    for onto in roads_at(place).filter(onto => onto != road and not snow.is_packed(road)) {
+      var dug = copy snow
+      _ = dug.shovel(road, onto)
+      most = max(most, most_logs(dug, place, logs, home, hours - 1))
+    }
+  }
+
+  most
+}
+
+// Returns the highest score that the carter could have by dusk, with this many moves left.
+fn best_by_dusk(race: Race, carter: Carter, hours: Int) -> Int {
+  sled = race.sled(carter)
+  sled.delivered + most_logs(race.snow, sled.place, sled.logs, carter.woodlot, hours)
+}
+
+// The mill's roads are thin or bare, so that sleds are often cut off, loaded or not.
+fn thin_week(edit rng: random.Rng) -> (Game, Hunch) {
+  var depths: [Size; road_count] = [0; road_count], talk = Hunch()
+  for at, road in Road.all {
+    depths[at] = rng.below(if road.touches(:mill) { 3 } else { 9 })
+  }
+
+  snow = Snow.of(depths, Snow.fall(edit rng).exposures)
+  forecast = Forecast.draw(edit rng)
+
+  // With the winds known, there's less to think through.
+  for night in 1..=6 { talk = talk.given(night, forecast.wind(night)) }
+  (Game(snow, forecast, [2, 3, 4, 5]), talk)
+}
+
+test "a carter who'd rest while cut off brings in all that the day allows, and others go by worth" {
+  var rng = random.new(each(1..=4)), deliveries = 0
+  for _ in 0..60 {
+    (first_game, talk) = thin_week(edit rng)
+    var game = first_game, has_set_out = [false; 4]
+    while game.race.day() <= 3 {
+      race = copy game.race
+      carter = race.mover()
+      sled = race.sled(carter)
+      hours = 5 - race.hour()
+      best = best_by_dusk(race, carter, hours)
+      by_worth = Options(race, talk).best(talk)
+      would_give_up = by_worth == :rest and not route.has_way(race.snow, sled.place, :mill)
+
+      var move = choose(game.view(carter), talk)
+      if (would_give_up or has_set_out[Int(carter)]) and best > sled.delivered {
+        _ = game.play(move)
+        expect move is :haul(_) | :shovel(_, _)
+        expect best_by_dusk(game.race, carter, hours - 1) == best
+        has_set_out[Int(carter)] = game.race.sled(carter).delivered < best
+        if not has_set_out[Int(carter)] { deliveries += 1 }
+      } else {
+        expect move == by_worth
+        has_set_out[Int(carter)] = false
+
+        // Stray moves scatter the sleds, and spoil the others' ways.
+        if rng.below(2) == 0 {
+          move = rng.choice(race.legal_moves()) else panic("there's rest")
+        }
+
+        _ = game.play(move)
+      }
+
+      if game.race.is_dusk() { _ = game.pass_night() }
+    }
+  }
+
+  expect deliveries >= 10
 }
