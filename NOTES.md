@@ -1,7 +1,9 @@
 # Notes
 
 ## Open questions about the spec
-None.
+- Should a rival who has set out to dig a way keep to it? The ticket says that its "other choices are
+  made as they are now", but by those Marit would pack in the last hour of day 4 with seed 250, and
+  deliver the next morning. The ticket's case has her deliver that day, so for now a rival keeps to it.
 
 ## Rules that must always hold
 1. A sled never travels a bare road.
@@ -19,8 +21,10 @@ None.
    whatever I ask.
 10. Once a move is taken back, the race goes on just as if I had never made it.
 11. With the same seed and moves, and a `rest` at each stop for being stranded, a race without `undo` is
-    the same as before there was one.
+    the same as before there was one, until a rival would have given up.
 12. No turn of mine passes by itself until I've been shown that I'm stranded, and have rested.
+13. A rival with no way over snow to the mill doesn't rest if, as the snow lies, hauling and shoveling
+    could still get a log there that day.
 
 ## Other rules
 - You move first on day 1, and each day the next carter does.
@@ -38,6 +42,10 @@ None.
   snow. The goal is the mill for a sled with logs, and home for an empty one.
 - Rivals weigh the next two nights' winds, so they use or read a later secret only as a wind that won't
   blow sooner. They settle equal moves by a fixed order of the roads.
+- A rival who would rest against rule 13 sets out on the way that brings the most logs that day. It works
+  that way out afresh each hour, until it has delivered or no way is left. Between ways that bring as
+  many, it takes the move that it values most, and then the quickest. The talk reads these moves like
+  any other.
 - The percentage in "the talk" uses only what everyone saw. Each rival adds its own secret to that, and
   your odds add yours.
 - Percentages are rounded to the nearest whole one, but 0% is only for the impossible and 100% only for

@@ -92,8 +92,8 @@ A whole session, whatever you type (src/history.stet spells it out):
   whole word `quit`, or the race ends.
 - The talk starts blank, and is built only by reading each move and each wind that hasn't been taken
   back. So a secret can reach it early only through its carter's moves.
-- Each rival's move is legal, and is chosen from only the talk and that rival's *view*: the roads, the
-  sleds, the winds that have blown and their own secret.
+- Each rival's move is legal, and is chosen from only the talk, that rival's own last choice and their
+  *view*: the roads, the sleds, the winds that have blown and their own secret.
 - A line that's read as a legal move is played, for your carter. Any other line but `undo`, such as
   `weather` or `dawn`, changes nothing in the game or the talk.
 - Your turn only passes by itself if you're stranded, and your last move was a rest while you were
@@ -143,13 +143,16 @@ Tomorrow's roads, if nobody packs or shovels again that day (src/foresight.stet 
   hidden wind and compare whole sessions, with a player who rests and one who packs, hauls and shovels.
 - How the rivals choose moves and read hints, that their hints beat a blind guess, and that a bluff
   can change a move.
+- That a rival who's cut off from the mill doesn't rest while hauling and shoveling could get a log there
+  that day, and then brings in the most that it can. The tests draw thin weeks, and use a plain model.
 - Which hauls are detours, and which moves are hints, against plain models.
 - Whether a way leads to Aspen or the mill, against a plain model, for every set of bare roads.
 - The percentages from 1 to 99, and that each chance is printed where it belongs.
 - That the printed `dawn` comes true, that `dawn MOVE` prints what `dawn` does after that move, and that
   the board has the warning just when it's due. The tests read what's printed over whole races.
 - That `undo` is refused over a night only if `weather` hadn't given its wind as 100%, and that a race
-  without `undo` is the same as before. The tests have the scores of three old races.
+  without `undo` is the same as before, with a `rest` at each stop, unless a rival would have given up.
+  The tests have the scores of three old races.
 - That you aren't asked again while you stay stranded.
 - Who goes first after day 1, which reason a refusal gives, reading commands, and the words that are
   printed.

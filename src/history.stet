@@ -1,42 +1,56 @@
 // The ways that a session may go, step by step. It's only for proofs, and none of it is built.
 //
 // Every Session is proved to have such a history. So whatever its code does, the talk is built from
-// moves and past winds alone, and a rival's move from that talk and the rival's own View.
-// `undo` goes back to an earlier Session, whose history doesn't have the steps that were taken
-// back.
+// moves and past winds alone, and a rival's move from that talk, the rival's own View and its
+// own last choice. `undo` goes back to an earlier Session, whose history doesn't have the steps
+// that were taken back.
 import ./game { Game }
 import ./hunch { Hunch }
-import ./race { Carter, Move, Race, has_played, is_allowed }
-import ./rival { Hint }
+import ./race { Carter, Move, Race, carter_count, has_played, is_allowed }
+import ./rival { Choice, Hint }
 import ./snow { has_melted }
 import ./valley { Road }
 import ./weather { Night, Wind }
 
 pub type Event = move(Move) | night(Night, Wind)
 
-// An event, with the game and the talk as they were just before it.
-pub data Step { game: Game, talk: Hunch, event: Event }
+// An event, with the game, the talk and who had set out to dig a way, as they were just before it.
+pub data Step { game: Game, talk: Hunch, have_set_out: [Bool; carter_count], event: Event }
 
-// These steps lead from the start of a week, when nobody has packed or heard anything, to this game
-// and talk.
-pub spec fn leads_to(steps: [Step], game: Game, talk: Hunch) -> Bool {
+// These steps lead from the start of a week, when nobody has packed, heard or set out on anything,
+// to this state.
+pub spec fn leads_to(
+  steps: [Step],
+  game: Game,
+  talk: Hunch,
+  have_set_out: [Bool; carter_count],
+) -> Bool {
   if steps.is_empty() {
     snow = game.race.snow
-    return game.race == Race(snow) and not snow.packed.has(true) and identical(talk, Hunch())
+    return game.race == Race(snow)
+      and not snow.packed.has(true)
+      and identical(talk, Hunch())
+      and not have_set_out.has(true)
   }
 
   last = steps[steps.size - 1]
-  leads_to(steps[..steps.size - 1], last.game, last.talk) and is_fair(last, game, talk)
+  leads_to(steps[..steps.size - 1], last.game, last.talk, last.have_set_out)
+    and is_fair(last, game, talk, have_set_out)
 }
 
-// The step follows the rules, and leaves this game and talk.
-spec fn is_fair(step: Step, game: Game, talk: Hunch) -> Bool {
+// The step follows the rules, and leaves this state.
+spec fn is_fair(step: Step, game: Game, talk: Hunch, have_set_out: [Bool; carter_count]) -> Bool {
   before = step.game.race
   mover = before.mover()
   game.is_same_week(step.game) and match step.event {
     :move(move) => is_allowed(before, move)
       and has_played(before, game.race, move)
-      and (mover == :you or move == rival.choose(step.game.view(mover), step.talk))
+      and (mover == :you
+        or Choice { move, has_set_out: have_set_out[Int(mover)] }
+          == rival.choose(step.game.view(mover), step.talk, step.have_set_out[Int(mover)]))
+      and every at in 0..carter_count {
+        at == Int(mover) or have_set_out[at] == step.have_set_out[at]
+      }
       and identical(talk, rival.read_move(step.talk, before, game.secret_nights[Int(mover)], move))
     :night(night, wind) => before.is_dusk()
       and night == before.past_winds.size + 1
@@ -44,6 +58,7 @@ spec fn is_fair(step: Step, game: Game, talk: Hunch) -> Bool {
       and has_melted(before.snow, game.race.snow, wind)
       and game.race.sleds == before.sleds
       and game.race.turns_today == 0
+      and have_set_out == step.have_set_out
       and identical(talk, step.talk.given(night, wind))
   }
 }

@@ -34,9 +34,9 @@ fn fork_at_dusk(by_kirk: Size = 5) -> (Race, Hunch) {
 
 test "a carter steers by their own secret" {
   (race, talk) = fork_at_dusk()
-  expect choose(View { race, secret: Secret { night: 5, wind: :west_gale } }, talk)
+  expect choose(View { race, secret: Secret { night: 5, wind: :west_gale } }, talk).move
     == :haul(:aspen_inn)
-  expect choose(View { race, secret: Secret { night: 5, wind: :east_gale } }, talk)
+  expect choose(View { race, secret: Secret { night: 5, wind: :east_gale } }, talk).move
     == :haul(:aspen_kirk)
 }
 
@@ -73,11 +73,11 @@ test "a carter who doesn't know tonight's wind follows a hint" {
   secret = Secret { night: 2, wind: :south_gale }
 
   (deep_race, _) = fork_at_dusk(by_kirk: 8)
-  expect choose(View { race: deep_race, secret }, after_detour) == :haul(:aspen_kirk)
-  expect choose(View { race: deep_race, secret }, after_plain_way) == :haul(:aspen_inn)
+  expect choose(View { race: deep_race, secret }, after_detour).move == :haul(:aspen_kirk)
+  expect choose(View { race: deep_race, secret }, after_plain_way).move == :haul(:aspen_inn)
 
   // Where a wrong guess would strand the sled, a hint isn't enough to leave home on.
-  expect choose(View { race, secret }, after_detour) == :rest
+  expect choose(View { race, secret }, after_detour).move == :rest
 }
 
 test "computer carters play a whole week legally, and all deliver timber" {
@@ -88,7 +88,7 @@ test "computer carters play a whole week legally, and all deliver timber" {
       talk = talk.given(night, game.pass_night())
     }
 
-    _ = game.play(choose(game.view(game.race.mover()), talk))
+    _ = game.play(choose(game.view(game.race.mover()), talk).move)
   }
 
   expect game.race.sleds.all(sled => sled.delivered >= 10)
@@ -156,7 +156,8 @@ test "a carter who'd rest while cut off brings in all that the day allows, and o
       by_worth = Options(race, talk).best(talk)
       would_give_up = by_worth == :rest and not route.has_way(race.snow, sled.place, :mill)
 
-      var move = choose(game.view(carter), talk)
+      choice = choose(game.view(carter), talk, has_set_out[Int(carter)])
+      var move = choice.move
       if (would_give_up or has_set_out[Int(carter)]) and best > sled.delivered {
         _ = game.play(move)
         expect move is :haul(_) | :shovel(_, _)
@@ -175,6 +176,7 @@ test "a carter who'd rest while cut off brings in all that the day allows, and o
         _ = game.play(move)
       }
 
+      expect choice.has_set_out == has_set_out[Int(carter)]
       if game.race.is_dusk() { _ = game.pass_night() }
     }
   }

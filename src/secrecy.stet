@@ -21,12 +21,13 @@ pub proof fn outlook_hides_other_secrets(a: Session, b: Session, supposed: Move?
 }
 
 // What's printed of a move is the same whatever the forecast, and whatever the talk.
-pub fn move_hides_secrets(edit a: Session, edit b: Session, move: Move) -> Bool {
-  proved require a.game.race == b.game.race and a.may_play(move) and b.may_play(move)
+pub fn move_hides_secrets(edit a: Session, edit b: Session, in_a: Choice, in_b: Choice) -> Bool {
+  proved require a.game.race == b.game.race and in_a.move == in_b.move
+  proved require a.may_play(in_a) and b.may_play(in_b)
 
   claim result
 
-  (a.play(move) catch _ { [] }) == (b.play(move) catch _ { [] })
+  (a.play(in_a) catch _ { [] }) == (b.play(in_b) catch _ { [] })
 }
 
 // What's printed of a night depends on no wind but the one that blew.

@@ -5,12 +5,12 @@ part foresight, hindsight, secrecy
 import ./board
 import ./command
 import ./game { Game, View }
-import ./history { Step, is_last_hint, is_played_next, is_unprompted, leads_to }
+import ./history { Event, Step, is_last_hint, is_played_next, is_unprompted, leads_to }
 import ./hunch { Hunch }
 import ./morning
 import ./outlook
 import ./race { Carter, Move, Race, carter_count, has_only_bare_roads, is_allowed, turns_had }
-import ./rival { Hint }
+import ./rival { Choice, Hint }
 import ./route
 import ./story
 import ./valley { Place }
@@ -20,12 +20,13 @@ pub type Session {
   game: Game,
   talk: Hunch,  // This is built from moves and past nights alone, and all the rivals share it.
   last_hints: [Hint?; carter_count] = [none; carter_count],
+  have_set_out: [Bool; carter_count] = [false; carter_count],  // These are from the last Choices.
   has_quit: Bool = false,
   before_last_move: Frozen<Session>? = none,  // This is where the player made that move.
   steps: ProofOnly<List<Step>> = proof_only([]),
 }
   // The rivals know only their own forecast and what they can infer from moves, and they use both.
-  claim leads_to(@steps, @game, @talk)
+  claim leads_to(@steps, @game, @talk, @have_set_out)
 
   // The hints come from those same moves.
   claim every carter: Carter { is_last_hint(@steps, carter, @last_hints[Int(carter)]) }
@@ -174,7 +175,7 @@ pub fn Session.answer(edit self, line: Str) -> List<Text> {
     }
     :play(move) => {
       before = Frozen.of(self)
-      var lines = @play(move) catch refusal { return [story.refusal(refusal)] }
+      var lines = @play(Choice { move }) catch refusal { return [story.refusal(refusal)] }
       @before_last_move = before
       if rival.rumor(before.talk, @talk, @game.secret_night(:you)) is some(rumor) {
         lines.push(story.rumor(rumor))
@@ -185,15 +186,20 @@ pub fn Session.answer(edit self, line: Str) -> List<Text> {
   }
 }
 
-// A rival has no choice but the one that its own view and the talk lead to.
-spec fn Session.may_play(self, move: Move) -> Bool {
+fn Session.rivals_choice(self) -> Choice {
   mover = @game.race.mover()
-  mover == :you or move == rival.choose(@game.view(mover), @talk)
+  rival.choose(@game.view(mover), @talk, @have_set_out[Int(mover)])
+}
+
+// A rival has no choice but the one that its own view, its last choice and the talk lead to.
+spec fn Session.may_play(self, choice: Choice) -> Bool {
+  mover = @game.race.mover()
+  mover == :you or choice == rival.choose(@game.view(mover), @talk, @have_set_out[Int(mover)])
 }
 
 // Makes the mover's move, and lets everyone read it. A refused move isn't seen.
-fn Session.play(edit self, move: Move) -> List<Text> {
-  proved require @may_play(move)
+fn Session.play(edit self, choice: Choice) -> List<Text> {
+  proved require @may_play(choice)
 
   claim if succeeds {
     turns_had(@game.race, :you)
@@ -205,7 +211,8 @@ fn Session.play(edit self, move: Move) -> List<Text> {
     last == old @last_hints[at] or (succeeds and last is some(hint) and result == [hint.line])
   }
 
-  spec step = Step { game: @game, talk: @talk, event: :move(move) }
+  move = choice.move
+  spec step = Step { game: @game, talk: @talk, have_set_out: @have_set_out, event: :move(move) }
   before = copy @game.race
   carter = before.mover()
   night = @game.secret_night(carter)
@@ -223,6 +230,7 @@ fn Session.play(edit self, move: Move) -> List<Text> {
   }
 
   @talk = talk
+  @have_set_out[Int(carter)] = choice.has_set_out
   @steps = proof_only(@steps + [step])
   [line]
 }
@@ -235,10 +243,10 @@ fn Session.pass_night(edit self) -> List<Text> {
 
   night = Night(@game.race.day())
   dusk = copy @game.race.snow
-  spec game_at_dusk = @game
+  spec event = Event.night(night, @tonights_wind())
+  spec step = Step { game: @game, talk: @talk, have_set_out: @have_set_out, event }
   wind = @game.pass_night()
-  @steps =
-    proof_only(@steps + [Step { game: game_at_dusk, talk: @talk, event: :night(night, wind) }])
+  @steps = proof_only(@steps + [step])
   @talk = @talk.given(night, wind)
   story.night(night, wind, dusk, @game.race.snow)
 }
@@ -253,12 +261,10 @@ fn Session.play_until_player_is_asked(edit self, was_stranded: Bool) -> List<Tex
   var lines = List<Text>()
   while not @game.race.is_over() {
     if @game.race.is_dusk() { lines.append(@pass_night()) }
-    carter = @game.race.mover()
-    if carter != :you {
-      move = rival.choose(@game.view(carter), @talk)
-      lines.append(@play(move) catch _ { panic("a rival only chooses legal moves") })
+    if @game.race.mover() != :you {
+      lines.append(@play(@rivals_choice()) catch _ { panic("a rival only chooses legal moves") })
     } else if was_stranded and @game.race.is_stranded(:you) {
-      _ = @play(:rest) catch _ { panic("resting is always legal") }
+      _ = @play(Choice { move: :rest }) catch _ { panic("resting is always legal") }
       lines.push(story.stranded(@game.race.sled(:you).place))
     } else {
       return lines + [""] + @look()

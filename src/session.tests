@@ -149,7 +149,7 @@ test "a bluff takes hold, and changes what a rival does" {
   marits_move = Move.shovel(:birch_ford, :birch_kirk)
   talk = rival.read_move(Hunch(), game.race, game.secret_night(:marit), marits_move)
   _ = game.play(marits_move)
-  expect rival.choose(game.view(:oskar), talk) == :pack(:cedar_ford)
+  expect rival.choose(game.view(:oskar), talk).move == :pack(:cedar_ford)
 
   expect session.answer("p k")[..4] == [
     "You pack Aspen-Kirk (south).",
@@ -456,7 +456,7 @@ fn insights(seed: Int) -> List<F64> {
       if night >= 2 { ratios.push(talk.chance(night, wind) * F64(7 - night)) }
     }
 
-    _ = session.play(rival.choose(session.game.view(session.game.race.mover()), session.talk))
+    _ = session.play(session.rivals_choice())
   }
 
   ratios
@@ -470,13 +470,12 @@ test "watching moves makes the true wind at least twice as likely as a blind gue
 
 // Plays the mover's turn, at random if it's yours. Returns the line that tells of it.
 fn Session.play_any(edit self, edit rng: random.Rng) -> Text {
-  mover = @game.race.mover()
-  if mover != :you { return @play(rival.choose(@game.view(mover), @talk))[0] }
+  if @game.race.mover() != :you { return @play(@rivals_choice())[0] }
   move = rng.choice(@game.race.legal_moves()) else panic("resting is always legal")
 
   // What dawn says of a move is what it says once the move is made, and everyone has read it.
   supposed = @dawn(move)
-  lines = @play(move)
+  lines = @play(Choice { move })
   expect @dawn(none) == supposed
   lines[0]
 }
@@ -574,6 +573,7 @@ fn Session.is_like(self, other: Session) -> Bool {
   @game == other.game
     and @talk == other.talk
     and @last_hints == other.last_hints
+    and @have_set_out == other.have_set_out
     and @has_quit == other.has_quit
 }
 
@@ -870,4 +870,16 @@ test "a rival who's cut off from the mill digs a way through" {
   expect hers[1..3].all(line => line.ends_with("onto Kirk-Mill (east)."))
   expect hers[3] == "Marit hauls to Mill, delivering 4 logs."
   expect session.game.race.sled(:marit).delivered == 17
+}
+
+test "undo takes back a rival's setting out, and only as far as the move goes" {
+  var session = after(250, "i, m, i, a,".repeat(3))
+  morning = copy session
+  answers = ["r", "r", "r"].map(line => session.answer(line))
+  for _ in 0..2 { _ = session.answer("u") }
+  expect ["r", "r"].map(line => session.answer(line)) == answers[1..]
+  expect session.answer("r")[1] == "Marit hauls to Mill, delivering 4 logs."
+
+  session = after(250, "i, m, i, a,".repeat(3) + "r, u")
+  expect session.is_like(morning)
 }
