@@ -96,3 +96,15 @@ test "a stray q doesn't throw the race away" with scenarios {
       == "You unhitch your horse and walk home.\nTo race this week again, use --seed 5\n"
   })
 }
+
+const digging_rule = """
+  take care where you spend the night.
+  A rival may dig up your last road, and the board can't warn you of that.
+  """
+
+test "the opening rules and help both say that a rival may strand you" with scenarios {
+  with_tool(() => {
+    expect run_command("--seed 22").stdout.count("\n{digging_rule}\n") == 1
+    expect run_command("--seed 22", input: "help\n").stdout.count("\n{digging_rule}\n") == 2
+  })
+}

@@ -883,3 +883,14 @@ test "undo takes back a rival's setting out, and only as far as the move goes" {
   session = after(250, "i, m, i, a,".repeat(3) + "r, u")
   expect session.is_like(morning)
 }
+
+test "a rival may strand you after dawn gave 0%, and your move can then be taken back" {
+  var session = after(22, "k, m, k, a, k, m, i, a, k, m, i")
+  expect session.answer("d a").last() == cut_off(0, 0)
+
+  lines = session.answer("a")
+  expect lines.any(line => line.starts_with("Rut shovels") and line.contains("from Aspen-Inn"))
+  expect heading_and_prompt(lines)
+    == ("Day 4 of 7, hour 1 of 4", "{stranded_at("Aspen")} Your move?")
+  expect session.answer("u")[2] == "Day 3 of 7, hour 4 of 4"
+}
