@@ -894,3 +894,26 @@ test "a rival may strand you after dawn gave 0%, and your move can then be taken
     == ("Day 4 of 7, hour 1 of 4", "{stranded_at("Aspen")} Your move?")
   expect session.answer("u")[2] == "Day 3 of 7, hour 4 of 4"
 }
+
+// Plays at random until you're stranded. Returns what dawn gave for your last move, and its answer.
+fn Session.play_until_stranded(edit self, edit rng: random.Rng) -> (Text, List<Text>)? {
+  while not @is_finished() {
+    line = rng.choice(typed_moves(@game.race)) else panic("resting is always legal")
+    risk = @answer("dawn {line}").last() else panic("dawn answers")
+    lines = @answer(line)
+    if not @is_finished() and @game.race.is_stranded(:you) { return (risk, lines) }
+  }
+
+  none
+}
+
+test "whatever strands you was foretold, by dawn or else by the rules" {
+  seed = each(1..=24)
+  var session = Session(seed), rng = random.new(seed)
+  (risk, lines) = session.play_until_stranded(edit rng) else return
+  if risk.starts_with("Chance") and risk != cut_off(0, 0) { return }
+
+  roads = valley.roads_at(session.game.race.sled(:you).place).map(road => road.title())
+  expect lines.any(line => roads.any(road => line.contains("from {road}")))
+  expect story.rules().any(line => line.contains("rival may dig up your last road"))
+}
