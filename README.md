@@ -69,7 +69,8 @@ their night much likelier.
 
 `dawn` ends with the chance, by your odds, that you wake *cut off*: that no way over snow leads from
 your sled to Aspen, or to the mill. The board warns you with that line whenever either chance is
-above 0%.
+above 0%. Both suppose that nobody touches the snow. A rival may dig up your last road, and the board
+can't warn you of that.
 
 ## What's proved
 The race:

@@ -19,6 +19,7 @@ pub fn rules() -> List<Text> {
     A road marked 7w has snow 7 deep, and lies open to the west. Snow bears one log
     for each unit of depth and spills the rest. No sled can cross a bare road, so
     take care where you spend the night.
+    A rival may dig up your last road, and the board can't warn you of that.
 
     Each night's wind melts {breeze_melt} (a breeze) or {gale_melt} (a gale) from the roads that lie open
     to it, and {sheltered_melt} from the others. Each of the six winds blows once. Every carter has
