@@ -917,3 +917,19 @@ test "whatever strands you was foretold, by dawn or else by the rules" {
   expect lines.any(line => roads.any(road => line.contains("from {road}")))
   expect story.rules().any(line => line.contains("rival may dig up your last road"))
 }
+
+test "weather marks a hint that your odds rule out, and not one that's only unlikely" {
+  var session = after(154, "i, m, i, a")
+  expect session.answer("w").last_items(5) == [
+    "Marit has given no hint.",
+    "Oskar's last hint, on day 1 at hour 4, was of a south wind:",
+    "Oskar shovels 3 from Kirk-Mill (west) onto Tarn-Mill (east).",
+    "Rut's last hint, on day 2 at hour 1, was of a west wind, which is ruled out:",
+    "Rut hauls to Mill, delivering 5 logs.",
+  ]
+
+  lines = after(5, "i, m, i, a").weather()
+  expect squeezed(lines)
+    .any(line => line.starts_with("5 Oskar") and line.words().list()[4..6] == ["0%", "1%"])
+  expect lines.any(line => line.starts_with("Oskar's last") and line.ends_with("a south wind:"))
+}
