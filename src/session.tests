@@ -536,25 +536,38 @@ fn side_talked_of(before: Hunch, now: Hunch, night: Night) -> Side? {
   if now.side_chance(night, side) - before.side_chance(night, side) >= 0.08 { side } else { none }
 }
 
-test "weather ends with the last move of each rival's that would have turned heads" {
-  seed = each(1..=4)
-  var session = Session(seed), rng = random.new(seed)
-  var told: List<Text> = Carter.all.map(carter => "{carter.title} has given no hint.")
+// Reads a printed weather as the player would: has the carter's row 0% for both of the side's
+// winds?
+fn is_ruled_out_in(weather: [Text], carter: Carter, side: Side) -> Bool {
+  row = weather.map(line => line.words().list()).first_where(cells => cells[1] == carter.title)
+    else panic("that night is still to come")
+  row[2 + 2 * Int(side)..].first_items(2) == ["0%", "0%"]
+}
+
+test "weather ends with each rival's last move that turned heads, marked if its table rules it out" {
+  seed = each(1..=12)
+  var session = Session(seed), rng = random.new(seed), hints = Map<Carter, Hint>()
   for day in 1..=5 {
     for turn in 0..16 {
       carter = session.game.race.mover()
       before = copy session.talk
       line = session.play_any(edit rng)
       if side_talked_of(before, session.talk, session.game.secret_night(carter)) is some(side) {
-        wind = if side == :east { "an east wind" } else { "a {side} wind" }
-        told[Int(carter)] =
-          "{carter.title}'s last hint, on day {day} at hour {turn / 4 + 1}, was of {wind}:\n{line}"
+        hints[carter] = Hint { day, hour: turn / 4 + 1, side, line }
       }
 
+      weather = session.weather()
       rivals = Carter.all[1..].filter(other => session.game.secret_night(other) >= day)
       above = 2 + (7 - day) + if session.game.secret_night(:you) >= day { 1 } else { 0 }
-      expect session.weather()[above..].join("\n")
-        == rivals.map(other => told[Int(other)]).join("\n")
+      expect weather[above..] == rivals.flat_map(other => {
+        hint = hints.get(other) else return ["{other.title} has given no hint."]
+        when = "on day {hint.day} at hour {hint.hour}"
+        wind = if hint.side == :east { "an east wind" } else { "a {hint.side} wind" }
+        mark = if is_ruled_out_in(weather, other, hint.side) { ", which is ruled out" } else { "" }
+        ["{other.title}'s last hint, {when}, was of {wind}{mark}:", hint.line]
+      })
+
+      expect weather.all(printed => printed.size <= 80)
     }
 
     _ = session.pass_night()
