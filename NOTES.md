@@ -53,7 +53,8 @@
 - You hear the talk only after your own move, and about your own night, if the move raised the chance
   of the side that's now likeliest by 8 points or more.
 - A rival's hint is a move that passes the same test for that rival's night. `weather` shows the last
-  one until that night has passed, even if its side has since been ruled out.
+  one until that night has passed, and adds `which is ruled out` just when your odds give both of that
+  side's winds 0% on that night.
 - `dawn` has a row for each road with snow, and a column for each wind that your odds allow tonight.
   You're cut off from a place if no way over snow leads there from your sled, even if that way is
   already lost. You're never cut off from the place where you stand.

@@ -65,7 +65,7 @@ guess much likelier, so you can see a bluff take hold.
 What anyone could work out that way is *the talk*, and *your odds* are the talk with your own secret
 added. `weather` shows your odds, and what the talk alone makes of your night. For each rival
 whose night is still to come, it also repeats their last *hint*: a move that made the best guess at
-their night much likelier.
+their night much likelier. It says so if your odds rule that hint out.
 
 `dawn` ends with the chance, by your odds, that you wake *cut off*: that no way over snow leads from
 your sled to Aspen, or to the mill. The board warns you with that line whenever either chance is
@@ -146,7 +146,8 @@ Tomorrow's roads, if nobody packs or shovels again that day (src/foresight.stet 
   can change a move.
 - That a rival who's cut off from the mill doesn't rest while hauling and shoveling could get a log there
   that day, and then brings in the most that it can. The tests draw thin weeks, and use a plain model.
-- Which hauls are detours, and which moves are hints, against plain models.
+- Which hauls are detours, and which moves are hints, against plain models. That a hint is marked as
+  ruled out just when the table says so.
 - Whether a way leads to Aspen or the mill, against a plain model, for every set of bare roads.
 - The percentages from 1 to 99, and that each chance is printed where it belongs.
 - That the printed `dawn` comes true, that `dawn MOVE` prints what `dawn` does after that move, and that

@@ -40,7 +40,7 @@ pub fn weather(view: View, secret_nights: [Night], talk: Hunch, last_hints: [Hin
   if view.secret.night >= day { lines.push(talk_line(talk, view.secret.night)) }
   for at, carter in Carter.all {
     if carter != :you and secret_nights[at] >= day {
-      lines.append(story.last_hint(carter, last_hints[at]))
+      lines.append(story.last_hint(carter, last_hints[at], secret_nights[at], odds))
     }
   }
 

@@ -1,11 +1,12 @@
 // Puts what happens into words.
 import unicode/wrapping
 import ./command { Mistake }
+import ./hunch { Hunch }
 import ./race { Carter, Haul, Outcome, Race, Refusal, Sled, full_load }
 import ./rival { Hint, Rumor }
 import ./snow { Snow, shovelful }
 import ./valley { Place, Road, roads_at }
-import ./weather { Side, Wind, breeze_melt, gale_melt, sheltered_melt }
+import ./weather { Night, Side, Wind, breeze_melt, gale_melt, sheltered_melt }
 
 const line_width = 80.0
 
@@ -85,10 +86,13 @@ pub fn rumor(rumor: Rumor) -> Text {
   "  Heads turn. The talk is of {wind} ({rumor.percent}%)."
 }
 
-pub fn last_hint(carter: Carter, last: Hint?) -> List<Text> {
+// `night` is the one that the carter knows, and `odds` are the player's.
+pub fn last_hint(carter: Carter, last: Hint?, night: Night, odds: Hunch) -> List<Text> {
   hint = last else return ["{carter.title} has given no hint."]
   when = "on day {hint.day} at hour {hint.hour}"
-  ["{carter.title}'s last hint, {when}, was of {article(hint.side)} {hint.side} wind:", hint.line]
+  wind = "{article(hint.side)} {hint.side} wind"
+  mark = if odds.side_percent(night, hint.side) == 0 { ", which is ruled out" } else { "" }
+  ["{carter.title}'s last hint, {when}, was of {wind}{mark}:", hint.line]
 }
 
 pub fn stranded(place: Place) -> Text {
