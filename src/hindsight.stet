@@ -38,11 +38,12 @@ pub fn undo_leaves_no_trace(
   claim result
 
   before = copy session
+  shown = before.look()
   _ = session.answer(move_line)
   if session.is_finished() or session.game.race.day() != before.game.race.day() {
     return proof_only(true)
   }
 
   lines = session.answer(undo_line)
-  proof_only(identical(session, before) and lines[2..] == before.look())
+  proof_only(identical(session, before) and lines[2..] == shown)
 }

@@ -136,6 +136,8 @@ pub fn Session.answer(edit self, line: Str) -> List<Text> {
       and old @before_last_move is some(earlier)
       and (old self).knew_every_wind_since(earlier.value) {
     identical(self, Session { ..earlier.value, has_quit: @has_quit })
+      and result.size >= 2
+      and result[2..] == @look()
   } else {
     identical(self, Session { ..old self, has_quit: @has_quit })
   }
