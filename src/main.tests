@@ -108,3 +108,18 @@ test "the opening rules and help both say that a rival may strand you" with scen
     expect run_command("--seed 22", input: "help\n").stdout.count("\n{digging_rule}\n") == 2
   })
 }
+
+test "a race ends with the scores, who shares the win, and the seed" with scenarios {
+  with_tool(() => {
+    output = run_command("--seed 250", input: "i\nm\ni\na\n".repeat(3) + "r\n".repeat(4)).stdout
+    expect output.lines().last_items(7) == [
+      "Oskar delivered 24 logs.",
+      "Rut delivered 24 logs.",
+      "Marit delivered 17 logs.",
+      "You delivered 13 logs, and left 5 in the mud.",
+      "",
+      "Oskar and Rut share the win.",
+      "To race this week again, use --seed 250",
+    ]
+  })
+}

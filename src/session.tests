@@ -946,3 +946,59 @@ test "weather marks a hint that your odds rule out, and not one that's only unli
     .any(line => line.starts_with("5 Oskar") and line.words().list()[4..6] == ["0%", "1%"])
   expect lines.any(line => line.starts_with("Oskar's last") and line.ends_with("a south wind:"))
 }
+
+test "after your night, weather has just the nights and the hint that are left" {
+  var session = after_round_trips(4)
+  expect session.answer("w").join("\n") == """
+                         West          South          East
+    Night  Told to  breeze  gale  breeze  gale  breeze  gale
+        5  Oskar        0%   78%      0%    0%     22%    0%
+        6  nobody       0%   22%      0%    0%     78%    0%
+    Oskar's last hint, on day 4 at hour 1, was of a west wind:
+    Oskar hauls to Ford.
+    """
+}
+
+test "weather and dawn work as usual while you're stranded" {
+  var session = after(482, "i, m, i, a,".repeat(5))
+  expect heading_and_prompt(session.look())
+    == ("Day 6 of 7, hour 1 of 4", "{stranded_at("Aspen")} Your move?")
+  expect session.answer("w").join("\n") == """
+                         West          South          East
+    Night  Told to  breeze  gale  breeze  gale  breeze  gale
+        6  nobody       0%    0%      0%  100%      0%    0%
+    """
+  expect session.answer("d p k")
+    == ["Aspen-Kirk is bare. It's no use until snow is shoveled onto it."]
+  expect session.answer(each("d", "d r")).join("\n") == """
+                      south
+                       gale
+    Road        Now    100%
+    Birch-Kirk    5       0
+    Elm-Inn       6       1
+    Kirk-Mill     3       0
+    Tarn-Mill     1       0
+    Inn-Mill      4       3
+    Chance of waking cut off: from Aspen 0%, from the Mill 100%.
+    """
+}
+
+// Oskar could dig through by Tarn in three hours or by Ford in four, for one log either way.
+test "a rival takes the quicker of two ways that bring as many logs" {
+  var session = Session(7)
+  printed = List.filled(21, "r").flat_map(line => session.answer(line))
+  dawn = printed.find_where(line => line.starts_with("*** Night 5")) else panic("it passed")
+  dusk = printed.find_where(line => line.starts_with("*** Night 6")) else panic("it passed")
+  expect printed[dawn..dusk].filter(line => line.starts_with("Oskar ")) == [
+    "Oskar hauls to Tarn, spilling 4 logs on thin snow.",
+    "Oskar shovels 1 from Cedar-Tarn (south) onto Tarn-Mill (south).",
+    "Oskar hauls to Mill, delivering 1 log.",
+    "Oskar rests.",
+  ]
+}
+
+test "the prompt tells of an empty sled, and of each place next to it" {
+  var session = after(5, "i")
+  expect session.answer("m").last()
+    == "You're at Mill with an empty sled, next to Kirk, Ford, Tarn, Inn. Your move?"
+}
