@@ -1,4 +1,4 @@
-import ./game { Game }
+import ./fixtures { even_snow, rest_through }
 import ./valley { road_count }
 import ./weather { Side }
 
@@ -6,7 +6,7 @@ const secret_nights: [Night; 4] = [3, 2, 5, 4]
 const secret = Secret { night: 3, wind: :east_gale }
 
 test "the board shows loose, packed and bare roads, and where everyone is" {
-  var race = Race(Snow.of([3; road_count], [Side.south; road_count]))
+  var race = Race(even_snow(3, :south))
   _ = race.play(:haul(:aspen_kirk))
   _ = race.play(:haul(:birch_kirk))
   _ = race.play(:shovel(:cedar_ford, :cedar_tarn))
@@ -30,11 +30,10 @@ test "the board shows loose, packed and bare roads, and where everyone is" {
 }
 
 test "the forecast says who knows tonight, and drops a secret that has blown" {
-  var race = Race(Snow.of([9; road_count], [Side.south; road_count]))
+  var race = Race(even_snow(9, :south))
   var told = List<List<Text>>()
   for wind in [Wind.west_gale, Wind.south_gale, Wind.east_gale] {
-    while not race.is_dusk() { _ = race.play(:rest) }
-    race.pass_night(wind)
+    rest_through(edit race, [wind])
     told.push(forecast_lines(View { race, secret }, secret_nights))
   }
 
@@ -76,19 +75,15 @@ test "each road shows its own depth and side, and each carter their own score" {
 }
 
 test "the last day has no night to forecast" {
-  var race = Race(Snow.of([9; road_count], [Side.south; road_count]))
-  for wind in Wind.all {
-    while not race.is_dusk() { _ = race.play(:rest) }
-    race.pass_night(wind)
-  }
-
+  var race = Race(even_snow(9, :south))
+  rest_through(edit race, Wind.all)
   expect forecast_lines(View { race, secret }, secret_nights)
     == ["Tonight the thaw takes every road."]
 }
 
 test "a crowd and deep snow fit on the map anywhere" {
   place = each(Place.all)
-  var race = Race(Snow.of([99; road_count], [Side.south; road_count]))
+  var race = Race(even_snow(99, :south))
   while not race.is_dusk() {
     from = race.sled(race.mover()).place
     nearer = Road.all.first_where(

@@ -1,16 +1,13 @@
-import ./valley { road_count }
-import ./weather { Side }
-
-fn even_race(depth: Size) -> Race { Race(Snow.of([depth; road_count], [Side.west; road_count])) }
+import ./fixtures { even_snow, rest_through, rest_until_your_turn }
 
 // Makes a move of yours, and has the others rest until your next turn or dusk.
 fn Race.take_turn(edit self, move: Move) {
   _ = @play(move)
-  while not @is_dusk() and @mover() != :you { _ = @play(:rest) }
+  rest_until_your_turn(edit self)
 }
 
 test "a load scores at the mill, and the sled is reloaded at home" {
-  var race = even_race(5)
+  var race = Race(even_snow(5))
   race.take_turn(:haul(:aspen_kirk))
   expect race.sled(:you) == Sled { place: :kirk, logs: 5, delivered: 0 }
   expect race.leaders().size == 4
@@ -24,14 +21,14 @@ test "a load scores at the mill, and the sled is reloaded at home" {
 }
 
 test "thin snow spills logs, and a rival's woodlot gives none" {
-  var race = even_race(2)
+  var race = Race(even_snow(2))
   race.take_turn(:haul(:aspen_kirk))
   race.take_turn(:haul(:birch_kirk))
   expect race.sled(:you) == Sled { place: :birch, logs: 2, delivered: 0 }
 }
 
 test "a bare road is closed until snow is shoveled onto it" {
-  var race = even_race(3)
+  var race = Race(even_snow(3))
   race.take_turn(:shovel(:aspen_kirk, :aspen_inn))
   expect race.play(:haul(:aspen_kirk)) fails :bare(:aspen_kirk)
   expect race.play(:pack(:aspen_kirk)) fails :bare(:aspen_kirk)
@@ -42,7 +39,7 @@ test "a bare road is closed until snow is shoveled onto it" {
 }
 
 test "a move needs roads within reach, and packed snow can't be dug" {
-  var race = even_race(5)
+  var race = Race(even_snow(5))
   race.take_turn(:pack(:aspen_inn))
   expect race.play(:haul(:kirk_mill)) fails :out_of_reach(:kirk_mill)
   expect race.play(:shovel(:aspen_kirk, :kirk_mill)) fails :out_of_reach(:kirk_mill)
@@ -59,18 +56,17 @@ test "a move needs roads within reach, and packed snow can't be dug" {
 }
 
 test "a packed road stays packed when snow is heaped onto it, and keeps it all overnight" {
-  var race = even_race(5)
+  var race = Race(even_snow(5))
   race.take_turn(:pack(:aspen_inn))
   race.take_turn(:shovel(:aspen_kirk, :aspen_inn))
   expect Road.all.filter(road => race.snow.is_packed(road)) == [:aspen_inn]
-  while not race.is_dusk() { race.take_turn(:rest) }
-  race.pass_night(:west_gale)
+  rest_through(edit race, [:west_gale])
   expect Road.all.filter(road => not race.snow.is_bare(road)) == [:aspen_inn]
   expect race.snow.depth(:aspen_inn) == 8 and not race.snow.is_packed(:aspen_inn)
 }
 
 test "everyone gets 28 turns, and the first move passes around" {
-  var race = even_race(5), movers = List<Carter>()
+  var race = Race(even_snow(5)), movers = List<Carter>()
   while not race.is_over() {
     if race.is_dusk() { race.pass_night(:west_breeze) }
     movers.push(race.mover())

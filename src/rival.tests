@@ -1,34 +1,27 @@
 import random
+import ./fixtures { rest_through, rest_until_your_turn, snow_with }
 import ./game { Game, Secret }
 import ./race { Carter }
 import ./snow { Snow }
 import ./valley { Place, Road, road_count, roads_at }
-import ./weather { Forecast, Side }
+import ./weather { Forecast }
 
 const first_winds: [Wind; 4] = [:south_breeze, :south_gale, :east_breeze, :west_breeze]
 
 // It's your last hour on day 5, and only the two gales from the west and the east are left. Your
 // road by Kirk lies open to the west, and your road by Inn, which is a little deeper, to the east.
 fn fork_at_dusk(by_kirk: Size = 5) -> (Race, Hunch) {
-  var depths: [Size; road_count] = [0; road_count], exposures = [Side.east; road_count]
-  for road in [Road.aspen_kirk, Road.kirk_mill] {
-    depths[Int(road)] = by_kirk + 6  // The first four nights melt 6.
-    exposures[Int(road)] = :west
-  }
-
-  for road in [Road.aspen_inn, Road.inn_mill] { depths[Int(road)] = by_kirk + 7 }
-
-  var race = Race(Snow.of(depths, exposures)), talk = Hunch()
-  while race.day() < 5 or race.hour() < 4 {
-    if race.is_dusk() {
-      wind = first_winds[race.day() - 1]
-      talk = talk.given(race.day(), wind)
-      race.pass_night(wind)
-    }
-
-    _ = race.play(:rest)
-  }
-
+  kirk = Size(by_kirk + 6)  // The first four nights melt 6.
+  inn = Size(kirk + 1)
+  snow = snow_with(
+    [(:aspen_kirk, kirk), (:kirk_mill, kirk), (:aspen_inn, inn), (:inn_mill, inn)],
+    elsewhere: 0,
+    open_to_west: [:aspen_kirk, :kirk_mill],
+  )
+  var race = Race(snow), talk = Hunch()
+  rest_through(edit race, first_winds)
+  rest_until_your_turn(edit race, hour: 4)
+  for at, wind in first_winds { talk = talk.given(at + 1, wind) }
   (race, talk)
 }
 

@@ -1,14 +1,9 @@
 import random
+import ./fixtures { snow_with }
 import ./race { Move }
 import ./valley { road_count }
-import ./weather { Side }
 
-// Every other road is 5 deep.
-fn race_with(depths: [(Road, Size)]) -> Race {
-  var all_depths: [Size; road_count] = [5; road_count]
-  for (road, depth) in depths { all_depths[Int(road)] = depth }
-  Race(Snow.of(all_depths, [Side.west; road_count]))
-}
+fn race_with(depths: [(Road, Size)]) -> Race { Race(snow_with(depths, elsewhere: 5)) }
 
 expect not is_detour(race_with([]), each(:aspen_kirk, :aspen_inn))
 

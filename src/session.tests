@@ -1,8 +1,9 @@
 import random
+import ./fixtures { snow_with }
 import ./game { Secret }
 import ./race { Carter, Race }
 import ./snow { Snow }
-import ./valley { Road, road_count }
+import ./valley { Road }
 import ./weather { Side, Wind }
 
 test "a line that isn't a legal move costs nothing" {
@@ -57,15 +58,13 @@ test "help tells of every command" {
 }
 
 test "a night is told with its wind, and what it did to the roads" {
-  var depths: [Size; road_count] = [40; road_count], exposures = [Side.east; road_count]
-  for road in [Road.aspen_kirk, Road.aspen_inn] {
-    depths[Int(road)] = 5
-    exposures[Int(road)] = :west
-  }
-
+  snow = snow_with([(:aspen_kirk, 5), (:aspen_inn, 5)], elsewhere: 40, open_to_west: [
+    :aspen_kirk,
+    :aspen_inn,
+  ])
   var winds = Wind.all
   winds.swap(0, 1)
-  game = Game(Snow.of(depths, exposures), Forecast.of(winds), [2, 3, 4, 5])
+  game = Game(snow, Forecast.of(winds), [2, 3, 4, 5])
   var session = Session { game, talk: Hunch() }, lines = List<Text>()
   for line in ["pack kirk", "rest", "rest", "rest"] { lines = session.answer(line) }
   expect lines.join("\n").contains("""
@@ -856,10 +855,8 @@ test "the game stops at the first turn of each stranding, and passes just the ot
 // Marit waits at Kirk until the last day, when your road there is the only one left. In the third
 // hour she digs it up to reach the mill.
 test "the game stops for a stranding even on your last turn" {
-  var depths: [Size; road_count] = [0; road_count]
-  depths[Int(Road.aspen_kirk)] = 15  // The week melts 12.
-  depths[Int(Road.birch_kirk)] = 5
-  game = Game(Snow.of(depths, [Side.west; road_count]), Forecast.of(Wind.all), [2, 3, 4, 5])
+  snow = snow_with([(:aspen_kirk, 15), (:birch_kirk, 5)], elsewhere: 0)  // The week melts 12.
+  game = Game(snow, Forecast.of(Wind.all), [2, 3, 4, 5])
   var session = Session { game, talk: Hunch() }
   for move in [Move.rest, :haul(:birch_kirk)] { _ = session.game.play(move) }
   while session.game.race.day() < 7 or session.game.race.turns_today < 10 {

@@ -1,6 +1,4 @@
-import ./valley { Place, roads_at }
-
-fn even_snow(depth: Size) -> Snow { Snow.of([depth; road_count], [Side.west; road_count]) }
+import ./fixtures { even_snow }
 
 test "a shovel moves three, or what's left" {
   var snow = even_snow(4)

@@ -1,8 +1,5 @@
+import ./fixtures { even_snow }
 import ./race { Move }
-import ./valley { road_count }
-import ./weather { Side }
-
-fn even_snow(depth: Size) -> Snow { Snow.of([depth; road_count], [Side.west; road_count]) }
 
 test "a haul tells of detours, spills, deliveries and loading" {
   sled = Sled { place: :kirk, logs: 5, delivered: 0 }
