@@ -6,9 +6,25 @@ import ./snow { Snow }
 import ./valley { Road }
 import ./weather { Side, Wind }
 
+// Types these lines, which have commas between them. Returns the answer to each.
+fn type_lines(edit session: Session, lines: Str) -> ignorable List<List<Text>> {
+  lines.split(',').filter(line => not line.is_blank()).map(line => session.answer(line))
+}
+
+// Returns the session with this seed, once these lines have been typed.
+fn after(seed: Int, lines: Str) -> Session {
+  var session = Session(seed)
+  type_lines(edit session, lines)
+  session
+}
+
+// The lines for some days of hauling to the mill and back by Inn. More lines may be added to them.
+fn round_trips(days: Size) -> Text { "i, m, i, a, ".repeat(days) }
+
+fn rests(hours: Size) -> Text { "r, ".repeat(hours) }
+
 test "a line that isn't a legal move costs nothing" {
-  var session = Session(1)
-  _ = session.answer("pack kirk")
+  var session = after(1, "pack kirk")
   before = copy session
   line = each(
     "",
@@ -30,8 +46,7 @@ test "a line that isn't a legal move costs nothing" {
 }
 
 test "a line that isn't a legal move is told why" {
-  var session = Session(1)
-  _ = session.answer("pack kirk")
+  var session = after(1, "pack kirk")
   (line, reply) = each(
     ("dance", "Try haul, pack, shovel, rest, undo, weather, dawn, look, help or quit."),
     ("shovel kirk", "Write it as: shovel FROM ONTO"),
@@ -65,9 +80,9 @@ test "a night is told with its wind, and what it did to the roads" {
   var winds = Wind.all
   winds.swap(0, 1)
   game = Game(snow, Forecast.of(winds), [2, 3, 4, 5])
-  var session = Session { game, talk: Hunch() }, lines = List<Text>()
-  for line in ["pack kirk", "rest", "rest", "rest"] { lines = session.answer(line) }
-  expect lines.join("\n").contains("""
+  var session = Session { game, talk: Hunch() }
+  type_lines(edit session, "pack kirk, rest, rest")
+  expect session.answer("rest").join("\n").contains("""
     *** Night 1 brings a west gale. ***
     Packing saved Aspen-Kirk.
     Now bare: Aspen-Inn.
@@ -85,7 +100,7 @@ test "a move is followed by each rival's, and then the board" {
 test "a haul is called a detour by where the sled was, and where it's bound" {
   // The road by Kirk is 7 deep, and the others here are 9.
   var session = Session(5)
-  told = ["kirk", "mill", "kirk", "aspen"].map(line => copy session.answer(line)[0])
+  told = type_lines(edit session, "kirk, mill, kirk, aspen").map(answer => copy answer[0])
   expect told == [
     "You take a detour to Kirk.",
     "You haul to Mill, delivering 5 logs.",
@@ -126,15 +141,8 @@ test "you're told when your rivals read something into your move" {
   ]
 }
 
-// Returns the session with this seed, after these lines, which have commas between them.
-fn after(seed: Int, lines: Str) -> Session {
-  var session = Session(seed)
-  for line in lines.split(',') { _ = session.answer(line) }
-  session
-}
-
 test "talk that's nearly sure isn't called certain" {
-  var session = after(285, "i, m, i, a")
+  var session = after(285, round_trips(1))
   expect session.answer("i")[1] == "  Heads turn. The talk is of a west wind on night 2 (99%)."
 }
 
@@ -191,24 +199,21 @@ test "your odds, the talk and the hints follow everyone's moves" {
 }
 
 test "weather shows a faint chance as 1%, and a near certainty as 99%" {
-  lines = after(285, "i, m, i, a, i").weather()
+  lines = after(285, round_trips(1) + "i").weather()
   expect lines[5].words().list()[2..] == ["6%", "0%", "10%", "84%", "0%", "1%"]
   expect lines[7] == "The talk of your night 2: west 99%, south 1%, east 1%."
 }
 
-// Returns the session with seed 5, after some days of hauling to the mill and back by Inn.
-fn after_round_trips(days: Size) -> Session { after(5, "i, m, i, a,".repeat(days)) }
-
 test "weather drops each night that has passed, and then the talk of yours" {
-  on_your_day = after_round_trips(2).weather()
+  on_your_day = after(5, round_trips(2)).weather()
   expect on_your_day[2..6].map(line => line.trim()[..1]) == ["3", "4", "5", "6"]
   expect on_your_day[6].starts_with("The talk of your night 3: ")
-  expect not after_round_trips(3).weather().any(line => line.starts_with("The talk"))
+  expect not after(5, round_trips(3)).weather().any(line => line.starts_with("The talk"))
 }
 
 test "a rival's hint is shown up to that rival's night, and no longer" {
   (days, rivals) = each((1, "Marit Oskar Rut"), (2, "Oskar Rut"), (3, "Oskar Rut"), (4, "Oskar"))
-  hints = after_round_trips(days).weather().filter(line => line.contains(" hint"))
+  hints = after(5, round_trips(days)).weather().filter(line => line.contains(" hint"))
   expect hints.map(line => line.cut(' ').0.trim_suffix("'s")).join(" ") == rivals
 }
 
@@ -244,7 +249,7 @@ fn cut_off(aspen: Int, mill: Int) -> Text {
 }
 
 test "on your own night dawn has one column, marks packed roads and leaves out bare ones" {
-  var session = after_round_trips(2)
+  var session = after(5, round_trips(2))
   lines = squeezed(session.answer("d"))
   expect lines[..3] == ["west", "breeze", "Road Now 100%"] and lines.size == 3 + 8 + 1
   expect lines.has("Aspen-Inn 7 6") and lines.has("Inn-Mill 7 4")
@@ -252,16 +257,14 @@ test "on your own night dawn has one column, marks packed roads and leaves out b
 }
 
 test "dawn gives the chance of the winds that would cut you off" {
-  var session = after_round_trips(3)
-  _ = session.answer("i")
+  var session = after(5, round_trips(3) + "i")
   lines = squeezed(session.answer("d"))
   expect lines[..3] == ["west east east", "gale breeze gale", "Road Now 11% 22% 66%"]
   expect lines.has("Inn-Mill 4 0 3 3") and lines.last() == cut_off(0, 11)
 }
 
 test "a way that's already lost counts, but you aren't cut off from where you stand" {
-  var session = after_round_trips(4)
-  for line in ["i", "m", "r", "r"] { _ = session.answer(line) }
+  var session = after(5, round_trips(4) + "i, m, r, r")
   expect session.game.race.day() == 6 and session.answer("d").last() == cut_off(100, 0)
 }
 
@@ -275,7 +278,7 @@ test "dawn with a move shows what it would do, and doesn't make it" {
 }
 
 test "dawn with a move that can't be made says why" {
-  var session = after_round_trips(2)
+  var session = after(5, round_trips(2))
   (line, reply) = each(
     ("d k", "Aspen-Kirk is bare. It's no use until snow is shoveled onto it."),
     ("d m", "No road runs from Aspen to Mill."),
@@ -285,13 +288,12 @@ test "dawn with a move that can't be made says why" {
 }
 
 test "dawn with a move gives the chance of being cut off where that move leaves you" {
-  var session = after_round_trips(3)
-  _ = session.answer("i")
+  var session = after(5, round_trips(3) + "i")
   expect session.answer("d p m").last() == cut_off(0, 0)
   expect session.answer("d m").last() == cut_off(11, 0)
   expect session.answer("d s a m").last() == cut_off(89, 0)
 
-  session = after_round_trips(4)
+  session = after(5, round_trips(4))
   expect session.answer("d p i").last() == cut_off(0, 78)
   expect session.answer("d i").last() == cut_off(100, 78)
 }
@@ -301,13 +303,13 @@ fn above_prompt(lines: [Text]) -> Text { lines[lines.size - 2] }
 test "a board warns just above the prompt, if there's any chance of being cut off" {
   expect not Session(5).look().any(line => line.starts_with("Chance"))
 
-  var session = after_round_trips(3)
+  var session = after(5, round_trips(3))
   expect above_prompt(session.answer("i")) == cut_off(0, 11)
   expect above_prompt(session.answer("look")) == cut_off(0, 11)
 
-  session = after_round_trips(4)
+  session = after(5, round_trips(4))
   expect above_prompt(session.look()) == cut_off(0, 100)
-  for line in ["i", "m", "r"] { _ = session.answer(line) }
+  type_lines(edit session, "i, m, r")
   expect above_prompt(session.answer("r")) == cut_off(100, 0)
 }
 
@@ -337,14 +339,14 @@ test "asking changes nothing else that's printed, and the last day has nothing t
   seed = each(5, 285)
   var quiet = Session(seed), curious = Session(seed), last_day_turns = 0
   while not quiet.is_finished() {
-    answers = ["w", "d", "d r"].map(line => curious.answer(line))
+    answers = type_lines(edit curious, "w, d, d r")
     expect answers.all(lines => lines.all(line => line.size <= 80))
     if quiet.game.race.day() == 7 {
       last_day_turns += 1
       expect answers.all(lines => lines == ["Tonight the thaw takes every road."])
       expect above_prompt(curious.look()) == "Tonight the thaw takes every road."
       expect curious.answer("d dance") == quiet.answer("dance")
-      for line in ["s k k", "s i i"] { expect curious.answer("d {line}") == quiet.answer(line) }
+      expect type_lines(edit curious, "d s k k, d s i i") == type_lines(edit quiet, "s k k, s i i")
     }
 
     // A sled at the mill keeps an open road, so it stays there from day 4.
@@ -379,17 +381,14 @@ fn Player.lines_before(
   snow: Snow,
   winds: [Wind; 6],
   nights: [Night; 4],
-  questions: [Text],
+  questions: Str,
 ) -> List<Text> {
   var session = Session { game: Game(snow, Forecast.of(winds), nights), talk: Hunch() }
   var lines = session.look()
   while session.game.race.day() <= night {
     // These take no time, and mustn't tell anything either.
-    for line in ["help", "look", "dance", "pack oslo", "shovel inn inn", "shovel kirk kirk"] {
-      lines.append(session.answer(line))
-    }
-
-    for line in questions { lines.append(session.answer(line)) }
+    free = "help, look, dance, pack oslo, shovel inn inn, shovel kirk kirk, {questions}"
+    lines.append(type_lines(edit session, free).join([]))
 
     // Nor must undo, whether it's refused or not.
     var regretful = copy session
@@ -415,7 +414,7 @@ test "a secret shows in nothing but its own carter's moves, until it blows" {
   swapped.swap(night - 1, 5)
 
   // The answers to these rightly change with your own secret.
-  questions: List<Text> = if carter == :you { [] } else { ["w", "d", "d r", "d k", "d p i"] }
+  questions = if carter == :you { "" } else { "w, d, d r, d k, d p i" }
   one = player.lines_before(night, snow, winds, nights, questions)
   other = player.lines_before(night, snow, swapped, nights, questions)
   if player == :busy {
@@ -638,15 +637,14 @@ test "undo passes over lines that weren't moves" {
 
 test "moves that were taken back leave no trace in the talk" {
   var session = after(5, "k, u, p i, u, r, u"), fresh = Session(5)
-  printed = ["i", "m", "i", "a"].flat_map(line => session.answer(line))
-  expect printed == ["i", "m", "i", "a"].flat_map(line => fresh.answer(line))
-  expect printed[..2]
+  answers = type_lines(edit session, round_trips(1))
+  expect answers == type_lines(edit fresh, round_trips(1))
+  expect answers[0][..2]
     == ["You haul to Inn.", "  Heads turn. The talk is of an east wind on night 3 (54%)."]
 }
 
 test "undo unpacks a road, and brings back the board's warning" {
-  var session = after_round_trips(3)
-  _ = session.answer("i")
+  var session = after(5, round_trips(3) + "i")
   shown = session.look()
   _ = session.answer("p m")
   expect session.answer("u") == taken_back(shown)
@@ -666,7 +664,7 @@ test "a mistyped undo takes nothing back" {
 
 // With seed 5, nobody was told night 1, and nights 2 and 4 are Marit's and Rut's.
 test "undo goes back to the morning, but not over a wind that you didn't know" {
-  var session = after_round_trips(each(1, 2, 4))
+  var session = after(5, round_trips(each(1, 2, 4)))
   first_hour = copy session
   _ = session.answer("i")
   expect session.answer("u") == taken_back(first_hour.look())
@@ -676,17 +674,16 @@ test "undo goes back to the morning, but not over a wind that you didn't know" {
 }
 
 test "undo goes back over your own night, as far as the night before" {
-  var session = after_round_trips(3)
+  var session = after(5, round_trips(3))
   for hour in reverse 1..=4 {
     expect session.answer("u")[2] == "Day 3 of 7, hour {hour} of 4"
   }
 
-  expect session.answer("u") == move_stands and session.is_like(after_round_trips(2))
+  expect session.answer("u") == move_stands and session.is_like(after(5, round_trips(2)))
 }
 
 test "undo goes back over night 6, whose wind was the only one left, but not over Oskar's night 5" {
-  var session = after_round_trips(4)
-  for line in "i, m, r, r, r, r, r, r".split(',') { _ = session.answer(line) }
+  var session = after(5, round_trips(4) + "i, m, " + rests(6))
   expect session.game.race.day() == 7
   for hour in reverse 1..=4 {
     expect session.answer("u")[2] == "Day 6 of 7, hour {hour} of 4"
@@ -742,14 +739,14 @@ test "a race with undo is the race of the moves that stand, and no new wind is t
 // In these weeks you wait at a rival's woodlot, are stranded, and have a road shoveled open again.
 // You know night 3, 4, 5, 3 and 5 of them.
 test "turns that passed by themselves go with the rest before, unless any of their winds was new" {
-  (seed, way, rests, nights, stands) = each(
+  (seed, way, hours, nights, stands) = each(
     (314, "k, b", 18, 0, false),
     (82, "k, b", 13, 1, false),       // Night 4 passes.
     (355, "k, b", 17, 2, false),      // Nights 5 and 6 do.
     (135, "k, m, f, c", 7, 2, true),  // Nights 3 and 4 do.
     (128, "k, b", 11, 3, true),       // Nights 4 to 6 do.
   )
-  var session = after(seed, way + ", r".repeat(rests))
+  var session = after(seed, "{way}, {rests(hours)}")
   before = copy session
   until_stop = session.answer("r")
   stop = copy session
@@ -775,7 +772,7 @@ fn heading_and_prompt(lines: [Text]) -> (Text, Text) {
 fn stranded_at(place: Str) -> Text { "You're stranded at {place}, where every road is bare." }
 
 // With seed 482 you lead on day 5, and night 5 is yours. The last `a` should have been `p a`.
-fn before_slip() -> Session { after(482, "i, m, i, a,".repeat(4) + "i, m, i") }
+fn before_slip() -> Session { after(482, round_trips(4) + "i, m, i") }
 
 test "a slip that strands you stops the game, and can be taken back" {
   var session = before_slip()
@@ -791,8 +788,8 @@ test "a slip that strands you stops the game, and can be taken back" {
   expect lines == taken_back(before_slip().look()) and lines[2] == "Day 5 of 7, hour 4 of 4"
   expect session.game.race.sled(:you).place == :inn
 
-  for line in "p a, a, p i, i, m, i, a, i, m".split(',') { lines = session.answer(line) }
-  expect lines.last() == "You win!"
+  type_lines(edit session, "p a, a, p i, i, m, i, a, i")
+  expect session.answer("m").last() == "You win!"
   expect session.game.race.sled(:you).delivered == 28
   expect session.game.race.sled(:rut).delivered == 25
 }
@@ -809,7 +806,7 @@ test "once you've rested where you're stranded, your turns pass by themselves" {
 }
 
 test "the game stops again if you're stranded again after a road has opened" {
-  var session = after(4, "i, e" + ", r".repeat(11))
+  var session = after(4, "i, e, " + rests(11))
   stop = "{stranded_at("Elm")} Your move?"
   expect heading_and_prompt(session.answer("r")) == ("Day 4 of 7, hour 3 of 4", stop)
 
@@ -819,13 +816,13 @@ test "the game stops again if you're stranded again after a road has opened" {
   expect heading_and_prompt(reopened)
     == ("Day 5 of 7, hour 2 of 4", "You're at Elm with 5 logs, next to Tarn, Inn. Your move?")
 
-  for _ in 0..2 { _ = session.answer("r") }
+  type_lines(edit session, "r, r")
   expect heading_and_prompt(session.answer("r")) == ("Day 6 of 7, hour 1 of 4", stop)
   expect session.answer("u")[2] == "Day 5 of 7, hour 4 of 4"
 }
 
 test "a move stands if you're stranded by a wind that you didn't know" {
-  var session = after(3, "r" + ", r".repeat(10))
+  var session = after(3, rests(11))
   lines = session.answer("r")
   expect not session.is_finished()
   expect heading_and_prompt(lines)
@@ -873,8 +870,8 @@ test "the game stops for a stranding even on your last turn" {
 }
 
 test "a rival who's cut off from the mill digs a way through" {
-  var session = after(250, "i, m, i, a,".repeat(3))
-  day_four = ["r", "r", "r", "r"].flat_map(line => session.answer(line))
+  var session = after(250, round_trips(3))
+  day_four = type_lines(edit session, rests(4)).join([])
   hers = day_four.filter(line => line.starts_with("Marit ") and not line.contains("knows"))
   expect hers[0] == "Marit hauls to Kirk, spilling 1 log on thin snow."
   expect hers[1..3].all(line => line.ends_with("onto Kirk-Mill (east)."))
@@ -883,14 +880,14 @@ test "a rival who's cut off from the mill digs a way through" {
 }
 
 test "undo takes back a rival's setting out, and only as far as the move goes" {
-  var session = after(250, "i, m, i, a,".repeat(3))
+  var session = after(250, round_trips(3))
   morning = copy session
-  answers = ["r", "r", "r"].map(line => session.answer(line))
-  for _ in 0..2 { _ = session.answer("u") }
-  expect ["r", "r"].map(line => session.answer(line)) == answers[1..]
+  answers = type_lines(edit session, "r, r, r")
+  type_lines(edit session, "u, u")
+  expect type_lines(edit session, "r, r") == answers[1..]
   expect session.answer("r")[1] == "Marit hauls to Mill, delivering 4 logs."
 
-  session = after(250, "i, m, i, a,".repeat(3) + "r, u")
+  session = after(250, round_trips(3) + "r, u")
   expect session.is_like(morning)
 }
 
@@ -929,7 +926,7 @@ test "whatever strands you was foretold, by dawn or else by the rules" {
 }
 
 test "weather marks a hint that your odds rule out, and not one that's only unlikely" {
-  var session = after(154, "i, m, i, a")
+  var session = after(154, round_trips(1))
   expect session.answer("w").last_items(5) == [
     "Marit has given no hint.",
     "Oskar's last hint, on day 1 at hour 4, was of a south wind:",
@@ -938,14 +935,14 @@ test "weather marks a hint that your odds rule out, and not one that's only unli
     "Rut hauls to Mill, delivering 5 logs.",
   ]
 
-  lines = after(5, "i, m, i, a").weather()
+  lines = after(5, round_trips(1)).weather()
   expect squeezed(lines)
     .any(line => line.starts_with("5 Oskar") and line.words().list()[4..6] == ["0%", "1%"])
   expect lines.any(line => line.starts_with("Oskar's last") and line.ends_with("a south wind:"))
 }
 
 test "after your night, weather has just the nights and the hint that are left" {
-  var session = after_round_trips(4)
+  var session = after(5, round_trips(4))
   expect session.answer("w").join("\n") == """
                          West          South          East
     Night  Told to  breeze  gale  breeze  gale  breeze  gale
@@ -957,7 +954,7 @@ test "after your night, weather has just the nights and the hint that are left" 
 }
 
 test "weather and dawn work as usual while you're stranded" {
-  var session = after(482, "i, m, i, a,".repeat(5))
+  var session = after(482, round_trips(5))
   expect heading_and_prompt(session.look())
     == ("Day 6 of 7, hour 1 of 4", "{stranded_at("Aspen")} Your move?")
   expect session.answer("w").join("\n") == """
@@ -983,7 +980,7 @@ test "weather and dawn work as usual while you're stranded" {
 // Oskar could dig through by Tarn in three hours or by Ford in four, for one log either way.
 test "a rival takes the quicker of two ways that bring as many logs" {
   var session = Session(7)
-  printed = List.filled(21, "r").flat_map(line => session.answer(line))
+  printed = type_lines(edit session, rests(21)).join([])
   dawn = printed.find_where(line => line.starts_with("*** Night 5")) else panic("it passed")
   dusk = printed.find_where(line => line.starts_with("*** Night 6")) else panic("it passed")
   expect printed[dawn..dusk].filter(line => line.starts_with("Oskar ")) == [
