@@ -109,17 +109,6 @@ test "a haul is called a detour by where the sled was, and where it's bound" {
   ]
 }
 
-test "a stranded player's turns pass by themselves" {
-  var session = Session(1), lines = List<Text>(), asked = 0
-  while not session.is_finished() {
-    lines.append(session.answer("rest"))
-    asked += 1
-  }
-
-  stranded = lines.count(line => line == "You're stranded at Aspen, where every road is bare.")
-  expect stranded > 0 and asked + stranded == 28
-}
-
 test "a player who types at random reaches the end, on lines that fit a terminal" {
   seed = each(1..=4)
   var session = Session(seed), rng = random.new(seed)
@@ -361,7 +350,8 @@ test "asking changes nothing else that's printed, and the last day has nothing t
   expect last_day_turns == 4
 }
 
-// These scores are from before the game had `weather` and `dawn`, or stopped for a stranded player.
+// Players replay weeks by their seeds, so these scores mustn't drift. The lines are typed blindly,
+// with a rest at each stop for being stranded.
 test "a seed and its moves give the race that they always have" {
   (seed, scores) = each((5, [16, 26, 28, 23]), (285, [15, 27, 9, 29]), (1, [9, 28, 30, 30]))
   var session = Session(seed)
@@ -425,7 +415,7 @@ test "a secret shows in nothing but its own carter's moves, until it blows" {
 
   if carter == :you {
     expect one != other
-    expect without_your_secret(one) == without_your_secret(other)
+    expect without_secret_or_warning(one) == without_secret_or_warning(other)
   } else {
     var same = 0
     while one.get(same) is some(line) and other.get(same) == line { same += 1 }
@@ -436,7 +426,8 @@ test "a secret shows in nothing but its own carter's moves, until it blows" {
   }
 }
 
-fn without_your_secret(lines: [Text]) -> List<Text> {
+// The board's warning goes too, since its chances are by your odds, which have your secret in them.
+fn without_secret_or_warning(lines: [Text]) -> List<Text> {
   openings = ["Your secret", "Only you", "Chance of waking"]
   lines.filter(line => not openings.any(opening => line.starts_with(opening)))
 }
@@ -646,7 +637,7 @@ test "moves that were taken back leave no trace in the talk" {
 test "undo unpacks a road, and brings back the board's warning" {
   var session = after(5, round_trips(3) + "i")
   shown = session.look()
-  _ = session.answer("p m")
+  type_lines(edit session, "p m")
   expect session.answer("u") == taken_back(shown)
   expect shown[0] == "Day 4 of 7, hour 2 of 4" and above_prompt(shown) == cut_off(0, 11)
   snow = session.game.race.snow
@@ -666,7 +657,7 @@ test "a mistyped undo takes nothing back" {
 test "undo goes back to the morning, but not over a wind that you didn't know" {
   var session = after(5, round_trips(each(1, 2, 4)))
   first_hour = copy session
-  _ = session.answer("i")
+  type_lines(edit session, "i")
   expect session.answer("u") == taken_back(first_hour.look())
   for _ in 0..2 {
     expect session.answer("u") == move_stands and session.is_like(first_hour)
@@ -705,8 +696,7 @@ fn Made.showed_new_wind(self) -> Bool {
 test "a race with undo is the race of the moves that stand, and no new wind is taken back" {
   set_time_limit(120s)
   seed = each(1..=6)
-  var session = Session(seed), rng = random.new(seed), standing = List<Made>()
-  var undone = 0, refused = 0
+  var session = Session(seed), rng = random.new(seed), standing = List<Made>(), undone = 0
   while not session.is_finished() {
     if rng.below(3) > 0 {
       line = rng.choice(typed_moves(session.game.race)) else panic("resting is always legal")
@@ -718,7 +708,6 @@ test "a race with undo is the race of the moves that stand, and no new wind is t
     answer = session.answer("u")
     if standing.last()?.showed_new_wind() == true {
       expect answer == move_stands
-      refused += 1
     } else if standing.pop() is some(last) {
       expect answer == taken_back(last.board)
       undone += 1
@@ -796,7 +785,7 @@ test "a slip that strands you stops the game, and can be taken back" {
 
 test "once you've rested where you're stranded, your turns pass by themselves" {
   var session = before_slip()
-  _ = session.answer("a")
+  type_lines(edit session, "a")
   expect not session.is_finished()
 
   lines = session.answer("r")
