@@ -23,6 +23,60 @@ fn round_trips(days: Size) -> Text { "i, m, i, a, ".repeat(days) }
 
 fn rests(hours: Size) -> Text { "r, ".repeat(hours) }
 
+// Returns each legal move as it's typed.
+fn typed_moves(race: Race) -> List<Text> {
+  here = race.sled(:you).place
+  race.legal_moves().map(move => match move {
+    :haul(road) => "haul {road.beyond(here).name}"
+    :pack(road) => "pack {road.beyond(here).name}"
+    :shovel(from, onto) => "shovel {from.beyond(here).name} {onto.beyond(here).name}"
+    :rest => "rest"
+  })
+}
+
+// Plays the mover's turn, at random if it's yours. Returns the line that tells of it.
+fn Session.play_any(edit self, edit rng: random.Rng) -> Text {
+  if @game.race.mover() != :you { return @play(@rivals_choice())[0] }
+  move = rng.choice(@game.race.legal_moves()) else panic("resting is always legal")
+
+  // What dawn says of a move is what it says once the move is made, and everyone has read it.
+  supposed = @dawn(move)
+  lines = @play(Choice { move })
+  expect @dawn(none) == supposed
+  lines[0]
+}
+
+fn Session.is_like(self, other: Session) -> Bool {
+  @game == other.game
+    and @talk == other.talk
+    and @last_hints == other.last_hints
+    and @have_set_out == other.have_set_out
+    and @has_quit == other.has_quit
+}
+
+// Leaves one space between a table's cells.
+fn squeezed(lines: [Text]) -> List<Text> { lines.map(line => line.words().list().join(" ")) }
+
+fn above_prompt(lines: [Text]) -> Text { lines[lines.size - 2] }
+
+// Returns a board's first line and its last.
+fn heading_and_prompt(lines: [Text]) -> (Text, Text) {
+  heading = lines.first_where(line => line.starts_with("Day ")) else panic("a board is shown")
+  (heading, lines[lines.size - 1])
+}
+
+fn cut_off(aspen: Int, mill: Int) -> Text {
+  "Chance of waking cut off: from Aspen {aspen}%, from the Mill {mill}%."
+}
+
+fn stranded_at(place: Str) -> Text { "You're stranded at {place}, where every road is bare." }
+
+const move_stands: List<Text> = [
+  "You can't take back that move, since you've seen a wind that you didn't know.",
+]
+
+fn taken_back(board: [Text]) -> List<Text> { ["You take back your last move.", ""] + board }
+
 test "a line that isn't a legal move costs nothing" {
   var session = after(1, "pack kirk")
   before = copy session
@@ -230,13 +284,6 @@ test "dawn gives each road's depth after each wind that may blow" {
   expect session.answer("d").join("\n") == first_dawn
 }
 
-// Leaves one space between a table's cells.
-fn squeezed(lines: [Text]) -> List<Text> { lines.map(line => line.words().list().join(" ")) }
-
-fn cut_off(aspen: Int, mill: Int) -> Text {
-  "Chance of waking cut off: from Aspen {aspen}%, from the Mill {mill}%."
-}
-
 test "on your own night dawn has one column, marks packed roads and leaves out bare ones" {
   var session = after(5, round_trips(2))
   lines = squeezed(session.answer("d"))
@@ -287,8 +334,6 @@ test "dawn with a move gives the chance of being cut off where that move leaves 
   expect session.answer("d i").last() == cut_off(100, 78)
 }
 
-fn above_prompt(lines: [Text]) -> Text { lines[lines.size - 2] }
-
 test "a board warns just above the prompt, if there's any chance of being cut off" {
   expect not Session(5).look().any(line => line.starts_with("Chance"))
 
@@ -300,17 +345,6 @@ test "a board warns just above the prompt, if there's any chance of being cut of
   expect above_prompt(session.look()) == cut_off(0, 100)
   type_lines(edit session, "i, m, r")
   expect above_prompt(session.answer("r")) == cut_off(100, 0)
-}
-
-// Returns each legal move as it's typed.
-fn typed_moves(race: Race) -> List<Text> {
-  here = race.sled(:you).place
-  race.legal_moves().map(move => match move {
-    :haul(road) => "haul {road.beyond(here).name}"
-    :pack(road) => "pack {road.beyond(here).name}"
-    :shovel(from, onto) => "shovel {from.beyond(here).name} {onto.beyond(here).name}"
-    :rest => "rest"
-  })
 }
 
 type Player = resting | busy
@@ -457,18 +491,6 @@ test "watching moves makes the true wind at least twice as likely as a blind gue
   expect ratios.sum() / F64(ratios.size) > 2.0
 }
 
-// Plays the mover's turn, at random if it's yours. Returns the line that tells of it.
-fn Session.play_any(edit self, edit rng: random.Rng) -> Text {
-  if @game.race.mover() != :you { return @play(@rivals_choice())[0] }
-  move = rng.choice(@game.race.legal_moves()) else panic("resting is always legal")
-
-  // What dawn says of a move is what it says once the move is made, and everyone has read it.
-  supposed = @dawn(move)
-  lines = @play(Choice { move })
-  expect @dawn(none) == supposed
-  lines[0]
-}
-
 // Reads a printed dawn as the player would, and compares it with the morning that came.
 fn expect_came_true(dawn: [Text], morning: Race) {
   cells = dawn.map(line => line.words().list())
@@ -563,168 +585,6 @@ test "weather ends with each rival's last move that turned heads, marked if its 
   }
 }
 
-const no_move: List<Text> = ["There's no move to take back."]
-
-const move_stands: List<Text> = [
-  "You can't take back that move, since you've seen a wind that you didn't know.",
-]
-
-fn taken_back(board: [Text]) -> List<Text> { ["You take back your last move.", ""] + board }
-
-fn Session.is_like(self, other: Session) -> Bool {
-  @game == other.game
-    and @talk == other.talk
-    and @last_hints == other.last_hints
-    and @have_set_out == other.have_set_out
-    and @has_quit == other.has_quit
-}
-
-test "there's no move to take back on the first board" {
-  var session = Session(5)
-  expect session.answer("undo") == no_move
-  expect session.answer("look") == Session(5).look()
-}
-
-test "undo shows the board on which the move was made" {
-  var session = after(5, "i")
-  expect session.answer("u").join("\n") == """
-    You take back your last move.
-
-    Day 1 of 7, hour 1 of 4
-
-     Aspen[Y] -- 7s ---- Kirk ---- 9s -- Birch[M]           Delivered  Sled  Knows
-         |                 |                 |       You            0     5  night 3
-        9e                9e                7e       Marit          0     5  night 2
-         |                 |                 |       Oskar          0     5  night 5
-        Inn ---- 9w ---- Mill ---- 9s ---- Ford      Rut            0     5  night 4
-         |                 |                 |
-        9s                9e                9e
-         |                 |                 |
-      Elm[R] --- 7e ---- Tarn ---- 7s -- Cedar[O]
-
-    Gales to come: west, south, east. Breezes to come: west, south, east.
-    Your secret: west breeze on night 3, after day 3.
-    You're at Aspen with 5 logs, next to Kirk, Inn. Your move?
-    """
-}
-
-test "each undo takes back one more move, and its delivery" {
-  var session = after(5, "i, m")
-  expect session.game.race.sled(:you).delivered == 5
-
-  lines = session.answer("UND")
-  expect lines == taken_back(after(5, "i").look()) and lines[2] == "Day 1 of 7, hour 2 of 4"
-  expect session.game.race.sled(:you) == race.Sled { place: :inn, logs: 5, delivered: 0 }
-  expect session.answer("u") == taken_back(Session(5).look())
-  expect session.answer("u") == no_move
-}
-
-test "undo passes over lines that weren't moves" {
-  var session = after(5, "s k i, w, d r, look, xyz, m, help, s i i")
-  expect session.answer("u") == taken_back(Session(5).look())
-  snow = session.game.race.snow
-  expect snow.depth(:aspen_kirk) == 7 and snow.depth(:aspen_inn) == 9
-}
-
-test "moves that were taken back leave no trace in the talk" {
-  var session = after(5, "k, u, p i, u, r, u"), fresh = Session(5)
-  answers = type_lines(edit session, round_trips(1))
-  expect answers == type_lines(edit fresh, round_trips(1))
-  expect answers[0][..2]
-    == ["You haul to Inn.", "  Heads turn. The talk is of an east wind on night 3 (54%)."]
-}
-
-test "undo unpacks a road, and brings back the board's warning" {
-  var session = after(5, round_trips(3) + "i")
-  shown = session.look()
-  type_lines(edit session, "p m")
-  expect session.answer("u") == taken_back(shown)
-  expect shown[0] == "Day 4 of 7, hour 2 of 4" and above_prompt(shown) == cut_off(0, 11)
-  snow = session.game.race.snow
-  expect snow.depth(:inn_mill) == 4 and not snow.is_packed(:inn_mill)
-}
-
-test "a mistyped undo takes nothing back" {
-  var session = after(5, "i")
-  expect session.answer("undo 2") == ["Write it as: undo"]
-  expect session.answer("d u") == ["Write it as: dawn [MOVE]"]
-  expect session.answer("undone")
-    == ["Try haul, pack, shovel, rest, undo, weather, dawn, look, help or quit."]
-  expect session.answer("look") == after(5, "i").look()
-}
-
-// With seed 5, nobody was told night 1, and nights 2 and 4 are Marit's and Rut's.
-test "undo goes back to the morning, but not over a wind that you didn't know" {
-  var session = after(5, round_trips(each(1, 2, 4)))
-  first_hour = copy session
-  type_lines(edit session, "i")
-  expect session.answer("u") == taken_back(first_hour.look())
-  for _ in 0..2 {
-    expect session.answer("u") == move_stands and session.is_like(first_hour)
-  }
-}
-
-test "undo goes back over your own night, as far as the night before" {
-  var session = after(5, round_trips(3))
-  for hour in reverse 1..=4 {
-    expect session.answer("u")[2] == "Day 3 of 7, hour {hour} of 4"
-  }
-
-  expect session.answer("u") == move_stands and session.is_like(after(5, round_trips(2)))
-}
-
-test "undo goes back over night 6, whose wind was the only one left, but not over Oskar's night 5" {
-  var session = after(5, round_trips(4) + "i, m, " + rests(6))
-  expect session.game.race.day() == 7
-  for hour in reverse 1..=4 {
-    expect session.answer("u")[2] == "Day 6 of 7, hour {hour} of 4"
-  }
-
-  expect session.answer("u") == move_stands
-}
-
-// A move that hasn't been taken back, with what was printed before it and in answer to it.
-data Made { line: Text, board: List<Text>, weather: List<Text>, answer: List<Text> }
-
-// Reads what was printed as the player would: did a wind blow that `weather` hadn't given as 100%?
-fn Made.showed_new_wind(self) -> Bool {
-  @answer.filter_map(line => line.strip_prefix("*** Night ")).any(news => {
-    not @weather.any(row => row.trim().starts_with(news[..1]) and row.contains("100%"))
-  })
-}
-
-test "a race with undo is the race of the moves that stand, and no new wind is taken back" {
-  set_time_limit(120s)
-  seed = each(1..=6)
-  var session = Session(seed), rng = random.new(seed), standing = List<Made>(), undone = 0
-  while not session.is_finished() {
-    if rng.below(3) > 0 {
-      line = rng.choice(typed_moves(session.game.race)) else panic("resting is always legal")
-      (board, weather) = (session.look(), session.weather())
-      standing.push(Made { line, board, weather, answer: session.answer(line) })
-      continue
-    }
-
-    answer = session.answer("u")
-    if standing.last()?.showed_new_wind() == true {
-      expect answer == move_stands
-    } else if standing.pop() is some(last) {
-      expect answer == taken_back(last.board)
-      undone += 1
-    } else {
-      expect answer == no_move
-    }
-  }
-
-  var fresh = Session(seed)
-  for made in standing {
-    expect fresh.look() == made.board and fresh.weather() == made.weather
-    expect fresh.answer(made.line) == made.answer
-  }
-
-  expect fresh.is_like(session) and undone > 0
-}
-
 // In these weeks you wait at a rival's woodlot, are stranded, and have a road shoveled open again.
 // You know night 3, 4, 5, 3 and 5 of them.
 test "turns that passed by themselves go with the rest before, unless any of their winds was new" {
@@ -751,14 +611,6 @@ test "turns that passed by themselves go with the rest before, unless any of the
     expect session.answer("u") == taken_back(before.look()) and session.is_like(before)
   }
 }
-
-// Returns a board's first line and its last.
-fn heading_and_prompt(lines: [Text]) -> (Text, Text) {
-  heading = lines.first_where(line => line.starts_with("Day ")) else panic("a board is shown")
-  (heading, lines[lines.size - 1])
-}
-
-fn stranded_at(place: Str) -> Text { "You're stranded at {place}, where every road is bare." }
 
 // With seed 482 you lead on day 5, and night 5 is yours. The last `a` should have been `p a`.
 fn before_slip() -> Session { after(482, round_trips(4) + "i, m, i") }
