@@ -1,5 +1,4 @@
-// Tests of `undo`.
-
+// Tests of `undo`. Those with a stranded player are in stranding.tests.
 import random
 
 const no_move: List<Text> = ["There's no move to take back."]

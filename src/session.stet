@@ -1,6 +1,6 @@
 // One sitting of the game: it takes the player's lines, runs the rivals and the nights, and returns
 // the lines to print.
-part foresight, hindsight, secrecy
+part foresight, hindsight, secrecy, stranding
 
 import ./board
 import ./command
@@ -67,15 +67,6 @@ pub fn Session.look(self) -> List<Text> {
   view = @game.view(:you)
   prompt = story.prompt(view.race)
   board.draw(view, @game.secret_nights) + outlook.warning(view, @talk) + [prompt]
-}
-
-// A player who's stranded is told so where they're asked.
-pub proof fn board_tells_of_stranding(session: Session) {
-  require has_only_bare_roads(session.game.race, :you)
-
-  claim if session.look() returns lines {
-    lines.last() == story.stranded(session.game.race.sled(:you).place) + " Your move?"
-  }
 }
 
 fn Session.weather(self) -> List<Text> {
