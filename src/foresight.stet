@@ -10,13 +10,6 @@ spec fn is_untouched_by_dusk(asked: Session, race: Race, dusk: Session) -> Bool 
     and dusk.game.race.snow == race.snow
 }
 
-// The player's odds never rule out the winds that will blow.
-fn Session.odds(self) -> Hunch {
-  claim result.admits(@game.week())
-
-  rival.own_odds(@game.view(:you), @talk)
-}
-
 // The wind that blows has a column, which isn't at 0%, and the roads are just as it gave them.
 pub fn dawn_comes_true(asked: Session, race: Race, edit dusk: Session) -> Bool {
   proved require is_untouched_by_dusk(asked, race, dusk)

@@ -1,6 +1,6 @@
 // One sitting of the game: it takes the player's lines, runs the rivals and the nights, and returns
 // the lines to print.
-part foresight, hindsight, secrecy, stranding
+part foresight, hindsight, insight, secrecy, stranding
 
 import ./board
 import ./command
