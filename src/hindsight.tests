@@ -34,7 +34,7 @@ test "undo shows the board on which the move was made" {
 
 test "each undo takes back one more move, and its delivery" {
   var session = after(5, "i, m")
-  expect session.game.race.sled(:you).delivered == 5
+  expect score(session, :you) == 5
 
   lines = session.answer("UND")
   expect lines == taken_back(after(5, "i").look()) and lines[2] == "Day 1 of 7, hour 2 of 4"
@@ -66,6 +66,18 @@ test "undo unpacks a road, and brings back the board's warning" {
   expect shown[0] == "Day 4 of 7, hour 2 of 4" and above_prompt(shown) == cut_off(0, 11)
   snow = session.game.race.snow
   expect snow.depth(:inn_mill) == 4 and not snow.is_packed(:inn_mill)
+}
+
+test "undo takes back a rival's setting out, and only as far as the move goes" {
+  var session = after(250, round_trips(3))
+  morning = copy session
+  answers = type_lines(edit session, "r, r, r")
+  type_lines(edit session, "u, u")
+  expect type_lines(edit session, "r, r") == answers[1..]
+  expect session.answer("r")[1] == "Marit hauls to Mill, delivering 4 logs."
+
+  session = after(250, round_trips(3) + "r, u")
+  expect session.is_like(morning)
 }
 
 test "a mistyped undo takes nothing back" {

@@ -2,6 +2,7 @@ import random
 import ./fixtures { rest_through, rest_until_your_turn, snow_with }
 import ./game { Game, Secret }
 import ./race { Carter }
+import ./session { after, rests, round_trips, score, type_lines }
 import ./snow { Snow }
 import ./valley { Place, Road, road_count, roads_at }
 import ./weather { Forecast }
@@ -85,6 +86,36 @@ test "computer carters play a whole week legally, and all deliver timber" {
   }
 
   expect game.race.sleds.all(sled => sled.delivered >= 10)
+}
+
+// Digging a way to the mill
+
+// Returns the lines among these that tell of the carter's moves.
+fn moves_of(carter: Carter, printed: [Text]) -> List<Text> {
+  printed.filter(line => line.starts_with("{carter.title} ") and not line.contains("knows"))
+}
+
+test "a rival who's cut off from the mill digs a way through" {
+  var session = after(250, round_trips(3))
+  hers = moves_of(:marit, type_lines(edit session, rests(4)).join([]))
+  expect hers[0] == "Marit hauls to Kirk, spilling 1 log on thin snow."
+  expect hers[1..3].all(line => line.ends_with("onto Kirk-Mill (east)."))
+  expect hers[3] == "Marit hauls to Mill, delivering 4 logs."
+  expect score(session, :marit) == 17
+}
+
+// On day 6 Oskar could dig through by Tarn in three hours or by Ford in four, for one log.
+test "a rival takes the quicker of two ways that bring as many logs" {
+  var session = after(7, rests(19))
+  printed = type_lines(edit session, rests(2)).join([])
+  dawn = printed.find_where(line => line.starts_with("*** Night 5")) else panic("it passed")
+  dusk = printed.find_where(line => line.starts_with("*** Night 6")) else panic("it passed")
+  expect moves_of(:oskar, printed[dawn..dusk]) == [
+    "Oskar hauls to Tarn, spilling 4 logs on thin snow.",
+    "Oskar shovels 1 from Cedar-Tarn (south) onto Tarn-Mill (south).",
+    "Oskar hauls to Mill, delivering 1 log.",
+    "Oskar rests.",
+  ]
 }
 
 // A plain model of a sled that has the roads to itself. Returns the most logs that hauling and

@@ -1,26 +1,27 @@
+// The helpers that tests of a session share, and then tests of lines and moves in general. Each
+// other subject is tested beside its part: foresight, hindsight, insight, secrecy or stranding.
 import random
 import ./fixtures { snow_with }
-import ./game { Secret }
-import ./race { Carter, Race }
 import ./valley { Road }
-import ./weather { Side, Wind }
 
 // Types these lines, which have commas between them. Returns the answer to each.
-fn type_lines(edit session: Session, lines: Str) -> ignorable List<List<Text>> {
+pub fn type_lines(edit session: Session, lines: Str) -> ignorable List<List<Text>> {
   lines.split(',').filter(line => not line.is_blank()).map(line => session.answer(line))
 }
 
 // Returns the session with this seed, once these lines have been typed.
-fn after(seed: Int, lines: Str) -> Session {
+pub fn after(seed: Int, lines: Str) -> Session {
   var session = Session(seed)
   type_lines(edit session, lines)
   session
 }
 
 // The lines for some days of hauling to the mill and back by Inn. More lines may be added to them.
-fn round_trips(days: Size) -> Text { "i, m, i, a, ".repeat(days) }
+pub fn round_trips(days: Size) -> Text { "i, m, i, a, ".repeat(days) }
 
-fn rests(hours: Size) -> Text { "r, ".repeat(hours) }
+pub fn rests(hours: Size) -> Text { "r, ".repeat(hours) }
+
+pub fn score(session: Session, carter: Carter) -> Int { session.game.race.sled(carter).delivered }
 
 // Returns each legal move as it's typed.
 fn typed_moves(race: Race) -> List<Text> {
@@ -67,6 +68,8 @@ const move_stands: List<Text> = [
 ]
 
 fn taken_back(board: [Text]) -> List<Text> { ["You take back your last move.", ""] + board }
+
+// Lines that aren't moves
 
 test "a line that isn't a legal move costs nothing" {
   var session = after(1, "pack kirk")
@@ -117,56 +120,6 @@ test "help tells of every command" {
   for verb in command.Verb.all { expect commands.any(line => line.contains(verb.name)) }
 }
 
-test "a night is told with its wind, and what it did to the roads" {
-  snow = snow_with([(:aspen_kirk, 5), (:aspen_inn, 5)], elsewhere: 40, open_to_west: [
-    :aspen_kirk,
-    :aspen_inn,
-  ])
-  var winds = Wind.all
-  winds.swap(0, 1)
-  game = Game(snow, Forecast.of(winds), [2, 3, 4, 5])
-  var session = Session { game, talk: Hunch() }
-  type_lines(edit session, "pack kirk, rest, rest")
-  expect session.answer("rest").join("\n").contains("""
-    *** Night 1 brings a west gale. ***
-    Packing saved Aspen-Kirk.
-    Now bare: Aspen-Inn.
-    """)
-  expect session.answer("inn") == ["Aspen-Inn is bare. It's no use until snow is shoveled onto it."]
-}
-
-test "a move is followed by each rival's, and then the board" {
-  var session = Session(1)
-  lines = session.answer("rest")
-  expect lines[..4].map(line => line.cut(' ').0) == ["You", "Marit", "Oskar", "Rut"]
-  expect lines.has("Day 1 of 7, hour 2 of 4")
-}
-
-test "a haul is called a detour by where the sled was, and where it's bound" {
-  // The road by Kirk is 7 deep, and the others here are 9.
-  var session = Session(5)
-  told = type_lines(edit session, "kirk, mill, kirk, aspen").map(answer => copy answer[0])
-  expect told == [
-    "You take a detour to Kirk.",
-    "You haul to Mill, delivering 5 logs.",
-    "You take a detour to Kirk.",
-    "You haul to Aspen, loading up.",
-  ]
-}
-
-test "a player who types at random reaches the end, on lines that fit a terminal" {
-  seed = each(1..=4)
-  var session = Session(seed), rng = random.new(seed)
-  while not session.is_finished() {
-    places = rng.sample(Place.all, 2).map(place => place.name)
-    typed = [places[0], "pack {places[0]}", "shovel {places[0]} {places[1]}", "help"][rng.below(4)]
-    for line in session.answer(typed) { expect line.size <= 80 }
-    expect session.is_finished() or session.game.race.mover() == :you
-  }
-
-  expect session.game.race.is_over()
-}
-
 test "asking changes nothing else that's printed, and the last day has nothing to tell" {
   seed = each(5, 285)
   var quiet = Session(seed), curious = Session(seed), last_day_turns = 0
@@ -193,6 +146,62 @@ test "asking changes nothing else that's printed, and the last day has nothing t
   expect last_day_turns == 4
 }
 
+// Moves, nights and whole races
+
+test "a move is followed by each rival's, and then the board" {
+  var session = Session(1)
+  lines = session.answer("rest")
+  expect lines[..4].map(line => line.cut(' ').0) == ["You", "Marit", "Oskar", "Rut"]
+  expect lines.has("Day 1 of 7, hour 2 of 4")
+}
+
+test "the prompt tells of an empty sled, and of each place next to it" {
+  var session = after(5, "i")
+  expect session.answer("m").last()
+    == "You're at Mill with an empty sled, next to Kirk, Ford, Tarn, Inn. Your move?"
+}
+
+test "a haul is called a detour by where the sled was, and where it's bound" {
+  // The road by Kirk is 7 deep, and the others here are 9.
+  var session = Session(5)
+  told = type_lines(edit session, "kirk, mill, kirk, aspen").map(answer => copy answer[0])
+  expect told == [
+    "You take a detour to Kirk.",
+    "You haul to Mill, delivering 5 logs.",
+    "You take a detour to Kirk.",
+    "You haul to Aspen, loading up.",
+  ]
+}
+
+test "a night is told with its wind, and what it did to the roads" {
+  yours = [Road.aspen_kirk, Road.aspen_inn]
+  snow = snow_with(yours.map(road => (road, Size(5))), elsewhere: 40, open_to_west: yours)
+  var winds = Wind.all
+  winds.swap(0, 1)
+  game = Game(snow, Forecast.of(winds), [2, 3, 4, 5])
+  var session = Session { game, talk: Hunch() }
+  type_lines(edit session, "pack kirk, rest, rest")
+  expect session.answer("rest").join("\n").contains("""
+    *** Night 1 brings a west gale. ***
+    Packing saved Aspen-Kirk.
+    Now bare: Aspen-Inn.
+    """)
+  expect session.answer("inn") == ["Aspen-Inn is bare. It's no use until snow is shoveled onto it."]
+}
+
+test "a player who types at random reaches the end, on lines that fit a terminal" {
+  seed = each(1..=4)
+  var session = Session(seed), rng = random.new(seed)
+  while not session.is_finished() {
+    places = rng.sample(Place.all, 2).map(place => place.name)
+    typed = [places[0], "pack {places[0]}", "shovel {places[0]} {places[1]}", "help"][rng.below(4)]
+    for line in session.answer(typed) { expect line.size <= 80 }
+    expect session.is_finished() or session.game.race.mover() == :you
+  }
+
+  expect session.game.race.is_over()
+}
+
 // Players replay weeks by their seeds, so these scores mustn't drift. The lines are typed blindly,
 // with a rest at each stop for being stranded.
 test "a seed and its moves give the race that they always have" {
@@ -204,46 +213,4 @@ test "a seed and its moves give the race that they always have" {
   }
 
   expect session.is_finished() and session.game.race.sleds.map(sled => sled.delivered) == scores
-}
-
-test "a rival who's cut off from the mill digs a way through" {
-  var session = after(250, round_trips(3))
-  day_four = type_lines(edit session, rests(4)).join([])
-  hers = day_four.filter(line => line.starts_with("Marit ") and not line.contains("knows"))
-  expect hers[0] == "Marit hauls to Kirk, spilling 1 log on thin snow."
-  expect hers[1..3].all(line => line.ends_with("onto Kirk-Mill (east)."))
-  expect hers[3] == "Marit hauls to Mill, delivering 4 logs."
-  expect session.game.race.sled(:marit).delivered == 17
-}
-
-test "undo takes back a rival's setting out, and only as far as the move goes" {
-  var session = after(250, round_trips(3))
-  morning = copy session
-  answers = type_lines(edit session, "r, r, r")
-  type_lines(edit session, "u, u")
-  expect type_lines(edit session, "r, r") == answers[1..]
-  expect session.answer("r")[1] == "Marit hauls to Mill, delivering 4 logs."
-
-  session = after(250, round_trips(3) + "r, u")
-  expect session.is_like(morning)
-}
-
-// Oskar could dig through by Tarn in three hours or by Ford in four, for one log either way.
-test "a rival takes the quicker of two ways that bring as many logs" {
-  var session = Session(7)
-  printed = type_lines(edit session, rests(21)).join([])
-  dawn = printed.find_where(line => line.starts_with("*** Night 5")) else panic("it passed")
-  dusk = printed.find_where(line => line.starts_with("*** Night 6")) else panic("it passed")
-  expect printed[dawn..dusk].filter(line => line.starts_with("Oskar ")) == [
-    "Oskar hauls to Tarn, spilling 4 logs on thin snow.",
-    "Oskar shovels 1 from Cedar-Tarn (south) onto Tarn-Mill (south).",
-    "Oskar hauls to Mill, delivering 1 log.",
-    "Oskar rests.",
-  ]
-}
-
-test "the prompt tells of an empty sled, and of each place next to it" {
-  var session = after(5, "i")
-  expect session.answer("m").last()
-    == "You're at Mill with an empty sled, next to Kirk, Ford, Tarn, Inn. Your move?"
 }

@@ -29,8 +29,8 @@ test "a slip that strands you stops the game, and can be taken back" {
 
   type_lines(edit session, "p a, a, p i, i, m, i, a, i")
   expect session.answer("m").last() == "You win!"
-  expect session.game.race.sled(:you).delivered == 28
-  expect session.game.race.sled(:rut).delivered == 25
+  expect score(session, :you) == 28
+  expect score(session, :rut) == 25
 }
 
 test "once you've rested where you're stranded, your turns pass by themselves" {
