@@ -69,6 +69,69 @@ pub fn Session.look(self) -> List<Text> {
   board.draw(view, @game.secret_nights) + outlook.warning(view, @talk) + [prompt]
 }
 
+pub fn Session.answer(edit self, line: Str) -> List<Text> {
+  // What the player types only ever moves the player's own carter.
+  proved require @is_players_turn()
+
+  claim @is_finished() or @is_players_turn()
+
+  // What each kind of line does. A move or an `undo` is answered with the board on which the player
+  // is asked again, and a question gets its answer and nothing more.
+  claim if command.parse(line, (old @game.race).sled(:you).place) returns order {
+    match order {
+      :play(move) if is_allowed(old @game.race, move) => has_taken_turn(old self, self, move)
+        and (@is_finished() or result.last_items(@look().size) == @look())
+      :undo if (old self).may_undo() =>
+        has_gone_back(old self, self) and result.size >= 2 and result[2..] == @look()
+      :weather => identical(self, old self) and result == (old self).weather()
+      :dawn(supposed) => identical(self, old self) and result == (old self).dawn(supposed)
+      :quit => identical(self, Session { ..old self, has_quit: true })
+      :play(_) | :undo | :look | :help => identical(self, old self)
+    }
+  } else {
+    identical(self, old self)
+  }
+
+  here = @game.race.sled(:you).place
+  order = command.parse(line, here) catch mistake { return [story.mistake(mistake, here)] }
+  match order {
+    :play(move) => @take_turn(move)
+    :undo => @undo()
+    :weather => @weather()
+    :dawn(supposed) => @dawn(supposed)
+    :look => @look()
+    :help => story.rules()
+    :quit => @quit()
+  }
+}
+
+// The move was played as it was typed, and the session before it is kept. No more of the player's
+// turns have passed, unless this was a rest while they were stranded.
+spec fn has_taken_turn(before: Session, after: Session, move: Move) -> Bool {
+  race = before.game.race
+  is_played_next(before.steps, after.steps, before.game, move)
+    and after.before_last_move is some(earlier)
+    and identical(earlier.value, before)
+    and after.has_quit == before.has_quit
+    and (turns_had(after.game.race, :you) == turns_had(race, :you) + 1
+      or (has_only_bare_roads(race, :you) and move == :rest))
+}
+
+spec fn Session.may_undo(self) -> Bool {
+  @before_last_move is some(earlier) and @knew_every_wind_since(earlier.value)
+}
+
+// All is as it was when the player typed their last move.
+spec fn has_gone_back(before: Session, after: Session) -> Bool {
+  before.before_last_move is some(earlier)
+    and identical(after, Session { ..earlier.value, has_quit: before.has_quit })
+}
+
+fn Session.quit(edit self) -> List<Text> {
+  @has_quit = true
+  ["You unhitch your horse and walk home."]
+}
+
 fn Session.weather(self) -> List<Text> {
   outlook.weather(@game.view(:you), @game.secret_nights, @talk, @last_hints)
 }
@@ -110,73 +173,18 @@ fn Session.undo(edit self) -> List<Text> {
   ["You take back your last move.", ""] + @look()
 }
 
-pub fn Session.answer(edit self, line: Str) -> List<Text> {
-  // What the player types only ever moves the player's own carter.
+// Makes the player's move, and goes on until they're asked again or the race is over.
+fn Session.take_turn(edit self, move: Move) -> List<Text> {
   proved require @is_players_turn()
 
-  claim @is_finished() or @is_players_turn()
-
-  // A legal move is played as it was typed, and the session before it is kept. Any other line but
-  // `undo` leaves all as it was, or quits.
-  claim if command.parse(line, (old @game.race).sled(:you).place) returns :play(move)
-      and is_allowed(old @game.race, move) {
-    is_played_next(old @steps, @steps, old @game, move)
-      and @before_last_move is some(earlier)
-      and identical(earlier.value, old self)
-  } else if command.parse(line, (old @game.race).sled(:you).place) returns :undo
-      and old @before_last_move is some(earlier)
-      and (old self).knew_every_wind_since(earlier.value) {
-    identical(self, Session { ..earlier.value, has_quit: @has_quit })
-      and result.size >= 2
-      and result[2..] == @look()
-  } else {
-    identical(self, Session { ..old self, has_quit: @has_quit })
+  before = Frozen.of(self)
+  var lines = @play(Choice { move }) catch refusal { return [story.refusal(refusal)] }
+  @before_last_move = before
+  if rival.rumor(before.talk, @talk, @game.secret_night(:you)) is some(rumor) {
+    lines.push(story.rumor(rumor))
   }
 
-  // No turn of the player's passes by itself unless they rested while they were stranded. Until the
-  // race ends, every move is answered with the board on which they're asked again.
-  claim if command.parse(line, (old @game.race).sled(:you).place) returns :play(move)
-      and is_allowed(old @game.race, move) {
-    (turns_had(@game.race, :you) == turns_had(old @game.race, :you) + 1
-        or (has_only_bare_roads(old @game.race, :you) and move == :rest))
-      and (@is_finished() or result.last_items(@look().size) == @look())
-  }
-
-  claim @has_quit
-    == (old @has_quit or command.parse(line, (old @game.race).sled(:you).place) returns :quit)
-
-  // A question gets its answer, and nothing more.
-  claim if command.parse(line, (old @game.race).sled(:you).place) returns :weather {
-    result == (old self).weather()
-  }
-
-  claim if command.parse(line, (old @game.race).sled(:you).place) returns :dawn(supposed) {
-    result == (old self).dawn(supposed)
-  }
-
-  here = @game.race.sled(:you).place
-  order = command.parse(line, here) catch mistake { return [story.mistake(mistake, here)] }
-  match order {
-    :undo => @undo()
-    :weather => @weather()
-    :dawn(supposed) => @dawn(supposed)
-    :look => @look()
-    :help => story.rules()
-    :quit => {
-      @has_quit = true
-      ["You unhitch your horse and walk home."]
-    }
-    :play(move) => {
-      before = Frozen.of(self)
-      var lines = @play(Choice { move }) catch refusal { return [story.refusal(refusal)] }
-      @before_last_move = before
-      if rival.rumor(before.talk, @talk, @game.secret_night(:you)) is some(rumor) {
-        lines.push(story.rumor(rumor))
-      }
-
-      lines + @play_until_player_is_asked(was_stranded: before.game.race.is_stranded(:you))
-    }
-  }
+  lines + @play_until_player_is_asked(was_stranded: before.game.race.is_stranded(:you))
 }
 
 fn Session.rivals_choice(self) -> Choice {
