@@ -68,7 +68,7 @@ test "undo unpacks a road, and brings back the board's warning" {
   expect snow.depth(:inn_mill) == 4 and not snow.is_packed(:inn_mill)
 }
 
-test "undo takes back a rival's setting out, and only as far as the move goes" {
+test "undo takes back the start of a rival's breakout, and only as far as the move goes" {
   var session = after(250, round_trips(3))
   morning = copy session
   answers = type_lines(edit session, "r, r, r")

@@ -14,42 +14,47 @@ import ./weather { Night, Wind }
 
 pub type Event = move(Move) | night(Night, Wind)
 
-// An event, with the game, the talk and who had set out to dig a way, as they were just before it.
-pub data Step { game: Game, talk: Hunch, have_set_out: [Bool; carter_count], event: Event }
+// An event, with the game, the talk and who was in a breakout, as they were just before it.
+pub data Step { game: Game, talk: Hunch, are_in_breakout: [Bool; carter_count], event: Event }
 
-// These steps lead from the start of a week, when nobody has packed, heard or set out on anything,
+// These steps lead from the start of a week, when nobody has packed, heard or begun anything,
 // to this state.
 pub spec fn leads_to(
   steps: [Step],
   game: Game,
   talk: Hunch,
-  have_set_out: [Bool; carter_count],
+  are_in_breakout: [Bool; carter_count],
 ) -> Bool {
   if steps.is_empty() {
     snow = game.race.snow
     return game.race == Race(snow)
       and not snow.packed.has(true)
       and identical(talk, Hunch())
-      and not have_set_out.has(true)
+      and not are_in_breakout.has(true)
   }
 
   last = steps[steps.size - 1]
-  leads_to(steps[..steps.size - 1], last.game, last.talk, last.have_set_out)
-    and is_fair(last, game, talk, have_set_out)
+  leads_to(steps[..steps.size - 1], last.game, last.talk, last.are_in_breakout)
+    and is_fair(last, game, talk, are_in_breakout)
 }
 
 // The step follows the rules, and leaves this state.
-spec fn is_fair(step: Step, game: Game, talk: Hunch, have_set_out: [Bool; carter_count]) -> Bool {
+spec fn is_fair(
+  step: Step,
+  game: Game,
+  talk: Hunch,
+  are_in_breakout: [Bool; carter_count],
+) -> Bool {
   before = step.game.race
   mover = before.mover()
   game.is_same_week(step.game) and match step.event {
     :move(move) => is_allowed(before, move)
       and has_played(before, game.race, move)
       and (mover == :you
-        or Choice { move, has_set_out: have_set_out[Int(mover)] }
-          == rival.choose(step.game.view(mover), step.talk, step.have_set_out[Int(mover)]))
+        or Choice { move, is_in_breakout: are_in_breakout[Int(mover)] }
+          == rival.choose(step.game.view(mover), step.talk, step.are_in_breakout[Int(mover)]))
       and every at in 0..carter_count {
-        at == Int(mover) or have_set_out[at] == step.have_set_out[at]
+        at == Int(mover) or are_in_breakout[at] == step.are_in_breakout[at]
       }
       and identical(talk, rival.read_move(step.talk, before, game.secret_nights[Int(mover)], move))
     :night(night, wind) => before.is_dusk()
@@ -58,7 +63,7 @@ spec fn is_fair(step: Step, game: Game, talk: Hunch, have_set_out: [Bool; carter
       and has_melted(before.snow, game.race.snow, wind)
       and game.race.sleds == before.sleds
       and game.race.turns_today == 0
-      and have_set_out == step.have_set_out
+      and are_in_breakout == step.are_in_breakout
       and identical(talk, step.talk.given(night, wind))
   }
 }

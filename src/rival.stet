@@ -63,18 +63,19 @@ fn Options.best(self, hunch: Hunch) -> Move {
   @moves[@expected(hunch).find_max_by(worth => worth) else panic("resting is always legal")]
 }
 
-// A move, and whether it leaves its carter partway along a way that they're digging to the mill.
-pub data Choice { move: Move, has_set_out: Bool = false }
+// A move, and whether it leaves its carter partway through a breakout.
+pub data Choice { move: Move, is_in_breakout: Bool = false }
 
-// Returns the next move of the way that brings the most logs today, or none if none brings any.
-// Ties go to the move that's worth most, then to the quickest way, and then to the earliest move.
-fn Options.break_out(self, race: Race, hunch: Hunch) -> Choice? {
-  ways = @moves.map(move => breakout.best_way(race, move))
+// Returns the next move of the breakout that brings the most logs, or none if none brings any. Ties
+// go to the move that's worth most, then to the quickest breakout, and then to the earliest move.
+fn Options.best_breakout(self, race: Race, hunch: Hunch) -> Choice? {
+  breakouts = @moves.map(move => breakout.best_from(race, move))
   expected = @expected(hunch)
-  ranks = List.filled_by(ways.size, at => (ways[at].logs, expected[at], -ways[at].hours))
+  ranks =
+    List.filled_by(@moves.size, at => (breakouts[at].logs, expected[at], -breakouts[at].hours))
   best = try ranks.find_max_by(rank => rank)
-  if ways[best].logs == 0 { return none }
-  Choice { move: @moves[best], has_set_out: ways[best].hours > 1 }
+  if breakouts[best].logs == 0 { return none }
+  Choice { move: @moves[best], is_in_breakout: breakouts[best].hours > 1 }
 }
 
 // Returns how likely a carter who had this hunch would be to play the move.
@@ -91,8 +92,8 @@ pub fn own_odds(view: View, talk: Hunch) -> Hunch {
 }
 
 // Chooses a move from the mover's own view, and `talk`, which is what anyone could have worked out.
-// `has_set_out` is from the mover's last choice.
-pub fn choose(view: View, talk: Hunch, has_set_out: Bool = false) -> Choice {
+// `is_in_breakout` is from the mover's last choice.
+pub fn choose(view: View, talk: Hunch, is_in_breakout: Bool = false) -> Choice {
   claim is_allowed(view.race, result.move)
 
   race = view.race
@@ -100,12 +101,12 @@ pub fn choose(view: View, talk: Hunch, has_set_out: Bool = false) -> Choice {
   options = Options(race, hunch)
   best = options.best(hunch)
 
-  // A move's worth counts on no later shoveling, so it can miss a way that has to be dug. A carter
-  // who sets out on one keeps to it, since going by worth again could put off the delivery.
+  // A move's worth counts on no later shoveling, so it can miss a breakout. A carter who has begun
+  // one keeps to it, since going by worth again could put off the delivery.
   is_giving_up =
     best == :rest and not route.has_way(race.snow, race.sled(race.mover()).place, :mill)
-  if has_set_out or is_giving_up {
-    if options.break_out(race, hunch) is some(choice) { return choice }
+  if is_in_breakout or is_giving_up {
+    if options.best_breakout(race, hunch) is some(choice) { return choice }
   }
 
   Choice { move: best }

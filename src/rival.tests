@@ -88,7 +88,7 @@ test "computer carters play a whole week legally, and all deliver timber" {
   expect game.race.sleds.all(sled => sled.delivered >= 10)
 }
 
-// Digging a way to the mill
+// Breakouts
 
 // Returns the lines among these that tell of the carter's moves.
 fn moves_of(carter: Carter, printed: [Text]) -> List<Text> {
@@ -105,7 +105,7 @@ test "a rival who's cut off from the mill digs a way through" {
 }
 
 // On day 6 Oskar could dig through by Tarn in three hours or by Ford in four, for one log.
-test "a rival takes the quicker of two ways that bring as many logs" {
+test "a rival takes the quicker of two breakouts that bring as many logs" {
   var session = after(7, rests(19))
   printed = type_lines(edit session, rests(2)).join([])
   dawn = printed.find_where(line => line.starts_with("*** Night 5")) else panic("it passed")
@@ -170,7 +170,7 @@ test "a carter who'd rest while cut off brings in all that the day allows, and o
   var rng = random.new(each(1..=4)), deliveries = 0
   for _ in 0..60 {
     (first_game, talk) = thin_week(edit rng)
-    var game = first_game, has_set_out = [false; 4]
+    var game = first_game, is_in_breakout = [false; 4]
     while game.race.day() <= 3 {
       race = copy game.race
       carter = race.mover()
@@ -180,19 +180,19 @@ test "a carter who'd rest while cut off brings in all that the day allows, and o
       by_worth = Options(race, talk).best(talk)
       would_give_up = by_worth == :rest and not route.has_way(race.snow, sled.place, :mill)
 
-      choice = choose(game.view(carter), talk, has_set_out[Int(carter)])
+      choice = choose(game.view(carter), talk, is_in_breakout[Int(carter)])
       var move = choice.move
-      if (would_give_up or has_set_out[Int(carter)]) and best > sled.delivered {
+      if (would_give_up or is_in_breakout[Int(carter)]) and best > sled.delivered {
         _ = game.play(move)
         expect move is :haul(_) | :shovel(_, _)
         expect best_by_dusk(game.race, carter, hours - 1) == best
-        has_set_out[Int(carter)] = game.race.sled(carter).delivered < best
-        if not has_set_out[Int(carter)] { deliveries += 1 }
+        is_in_breakout[Int(carter)] = game.race.sled(carter).delivered < best
+        if not is_in_breakout[Int(carter)] { deliveries += 1 }
       } else {
         expect move == by_worth
-        has_set_out[Int(carter)] = false
+        is_in_breakout[Int(carter)] = false
 
-        // Stray moves scatter the sleds, and spoil the others' ways.
+        // Stray moves scatter the sleds, and spoil the others' breakouts.
         if rng.below(2) == 0 {
           move = rng.choice(race.legal_moves()) else panic("there's rest")
         }
@@ -200,7 +200,7 @@ test "a carter who'd rest while cut off brings in all that the day allows, and o
         _ = game.play(move)
       }
 
-      expect choice.has_set_out == has_set_out[Int(carter)]
+      expect choice.is_in_breakout == is_in_breakout[Int(carter)]
       if game.race.is_dusk() { _ = game.pass_night() }
     }
   }

@@ -20,13 +20,14 @@ pub type Session {
   game: Game,
   talk: Hunch,  // This is built from moves and past nights alone, and all the rivals share it.
   last_hints: [Hint?; carter_count] = [none; carter_count],
-  have_set_out: [Bool; carter_count] = [false; carter_count],  // These are from the last Choices.
+  // These are from the last Choices.
+  are_in_breakout: [Bool; carter_count] = [false; carter_count],
   has_quit: Bool = false,
   before_last_move: Frozen<Session>? = none,  // This is where the player made that move.
   steps: ProofOnly<List<Step>> = proof_only([]),
 }
   // The rivals know only their own forecast and what they can infer from moves, and they use both.
-  claim leads_to(@steps, @game, @talk, @have_set_out)
+  claim leads_to(@steps, @game, @talk, @are_in_breakout)
 
   // The hints come from those same moves.
   claim every carter: Carter { is_last_hint(@steps, carter, @last_hints[Int(carter)]) }
@@ -189,13 +190,13 @@ fn Session.take_turn(edit self, move: Move) -> List<Text> {
 
 fn Session.rivals_choice(self) -> Choice {
   mover = @game.race.mover()
-  rival.choose(@game.view(mover), @talk, @have_set_out[Int(mover)])
+  rival.choose(@game.view(mover), @talk, @are_in_breakout[Int(mover)])
 }
 
 // A rival has no choice but the one that its own view, its last choice and the talk lead to.
 spec fn Session.may_play(self, choice: Choice) -> Bool {
   mover = @game.race.mover()
-  mover == :you or choice == rival.choose(@game.view(mover), @talk, @have_set_out[Int(mover)])
+  mover == :you or choice == rival.choose(@game.view(mover), @talk, @are_in_breakout[Int(mover)])
 }
 
 // Makes the mover's move, and lets everyone read it. A refused move isn't seen.
@@ -213,7 +214,13 @@ fn Session.play(edit self, choice: Choice) -> List<Text> {
   }
 
   move = choice.move
-  spec step = Step { game: @game, talk: @talk, have_set_out: @have_set_out, event: :move(move) }
+  spec step = Step {
+    game: @game,
+    talk: @talk,
+    are_in_breakout: @are_in_breakout,
+    event: :move(move),
+  }
+
   before = copy @game.race
   carter = before.mover()
   night = @game.secret_night(carter)
@@ -231,7 +238,7 @@ fn Session.play(edit self, choice: Choice) -> List<Text> {
   }
 
   @talk = talk
-  @have_set_out[Int(carter)] = choice.has_set_out
+  @are_in_breakout[Int(carter)] = choice.is_in_breakout
   @steps = proof_only(@steps + [step])
   [line]
 }
@@ -245,7 +252,7 @@ fn Session.pass_night(edit self) -> List<Text> {
   night = Night(@game.race.day())
   dusk = copy @game.race.snow
   spec event = Event.night(night, @tonights_wind())
-  spec step = Step { game: @game, talk: @talk, have_set_out: @have_set_out, event }
+  spec step = Step { game: @game, talk: @talk, are_in_breakout: @are_in_breakout, event }
   wind = @game.pass_night()
   @steps = proof_only(@steps + [step])
   @talk = @talk.given(night, wind)

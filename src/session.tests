@@ -50,7 +50,7 @@ fn Session.is_like(self, other: Session) -> Bool {
   @game == other.game
     and @talk == other.talk
     and @last_hints == other.last_hints
-    and @have_set_out == other.have_set_out
+    and @are_in_breakout == other.are_in_breakout
     and @has_quit == other.has_quit
 }
 
