@@ -23,12 +23,12 @@ test "a bluff takes hold, and changes what a rival does" {
   expect session.game.view(:you).secret == Secret { night: 3, wind: :west_breeze }
 
   // This is what Oskar would do after the same moves, if he had missed yours.
-  var game = copy session.game
+  var game = copy session.game, rivals = Rivals()
   _ = game.play(:pack(:aspen_kirk))
   marits_move = Move.shovel(:birch_ford, :birch_kirk)
   talk = rival.read_move(Hunch(), game.race, game.secret_night(:marit), marits_move)
   _ = game.play(marits_move)
-  expect rival.choose(game.view(:oskar), talk).move == :pack(:cedar_ford)
+  expect rivals.choose(game.view(:oskar), talk) == :pack(:cedar_ford)
 
   expect session.answer("p k")[..4] == [
     "You pack Aspen-Kirk (south).",
@@ -41,7 +41,7 @@ test "a bluff takes hold, and changes what a rival does" {
 // Plays a week with a computer carter in your seat too. Returns how much likelier than by chance
 // the talk made each secret wind, on the eve of its night.
 fn insights(seed: Int) -> List<F64> {
-  var session = Session(seed), ratios = List<F64>()
+  var session = Session(seed), stand_in = Rivals(), ratios = List<F64>()
   while session.game.race.day() <= 5 {
     if session.game.race.is_dusk() {
       night = Night(session.game.race.day())
@@ -51,7 +51,13 @@ fn insights(seed: Int) -> List<F64> {
       if night >= 2 { ratios.push(talk.chance(night, wind) * F64(7 - night)) }
     }
 
-    _ = session.play(session.rivals_choice())
+    _ = session.play(
+      if session.game.race.mover() == :you {
+        :yours(stand_in.choose(session.game.view(:you), session.talk))
+      } else {
+        :theirs
+      }
+    )
   }
 
   ratios

@@ -4,7 +4,7 @@ import ./breakout
 import ./game { View }
 import ./hunch { Hunch, Percent }
 import ./plan
-import ./race { Move, Race, is_allowed }
+import ./race { Move, Race, carter_count, is_allowed }
 import ./route
 import ./weather { Night, Side, Wind }
 
@@ -64,7 +64,7 @@ fn Options.best(self, hunch: Hunch) -> Move {
 }
 
 // A move, and whether it leaves its carter partway through a breakout.
-pub data Choice { move: Move, is_in_breakout: Bool = false }
+data Choice { move: Move, is_in_breakout: Bool = false }
 
 // Returns the next move of the breakout that brings the most logs, or none if none brings any. Ties
 // go to the move that's worth most, then to the quickest breakout, and then to the earliest move.
@@ -92,8 +92,7 @@ pub fn own_odds(view: View, talk: Hunch) -> Hunch {
 }
 
 // Chooses a move from the mover's own view, and `talk`, which is what anyone could have worked out.
-// `is_in_breakout` is from the mover's last choice.
-pub fn choose(view: View, talk: Hunch, is_in_breakout: Bool = false) -> Choice {
+fn choice_for(view: View, talk: Hunch, is_in_breakout: Bool) -> Choice {
   claim is_allowed(view.race, result.move)
 
   race = view.race
@@ -110,6 +109,39 @@ pub fn choose(view: View, talk: Hunch, is_in_breakout: Bool = false) -> Choice {
   }
 
   Choice { move: best }
+}
+
+// All that the rivals remember from one turn to the next, apart from the talk.
+pub type Rivals { is_in_breakout: [Bool; carter_count] }
+
+pub fn Rivals.new() -> Rivals {
+  claim result.remember_nothing()
+
+  Rivals { is_in_breakout: [false; carter_count] }
+}
+
+pub spec fn Rivals.remember_nothing(self) -> Bool { not @is_in_breakout.has(true) }
+
+// Returns the move of the rival whose turn it is, and whose view this is.
+pub fn Rivals.choose(edit self, view: View, talk: Hunch) -> Move {
+  claim is_allowed(view.race, result)
+  claim has_chosen(old self, self, view, talk, result)
+
+  mover = Int(view.race.mover())
+  choice = choice_for(view, talk, @is_in_breakout[mover])
+  @is_in_breakout[mover] = choice.is_in_breakout
+  choice.move
+}
+
+// The move, and what its rival remembers of it, come only from the view, the talk and that rival's
+// own memory. No other rival's memory is read or changed.
+pub spec fn has_chosen(before: Rivals, after: Rivals, view: View, talk: Hunch, move: Move) -> Bool {
+  mover = Int(view.race.mover())
+  Choice { move, is_in_breakout: after.is_in_breakout[mover] }
+      == choice_for(view, talk, before.is_in_breakout[mover])
+    and every at in 0..carter_count {
+      at == mover or after.is_in_breakout[at] == before.is_in_breakout[at]
+    }
 }
 
 // Returns what anyone should believe on seeing the mover, who knows `night`, play this move. Each

@@ -26,12 +26,16 @@ fn fork_at_dusk(by_kirk: Size = 5) -> (Race, Hunch) {
   (race, talk)
 }
 
+// Returns the move of a carter who isn't in a breakout.
+fn fresh_move(race: Race, secret: Secret, talk: Hunch) -> Move {
+  var rivals = Rivals()
+  rivals.choose(View { race, secret }, talk)
+}
+
 test "a carter steers by their own secret" {
   (race, talk) = fork_at_dusk()
-  expect choose(View { race, secret: Secret { night: 5, wind: :west_gale } }, talk).move
-    == :haul(:aspen_inn)
-  expect choose(View { race, secret: Secret { night: 5, wind: :east_gale } }, talk).move
-    == :haul(:aspen_kirk)
+  expect fresh_move(race, Secret { night: 5, wind: :west_gale }, talk) == :haul(:aspen_inn)
+  expect fresh_move(race, Secret { night: 5, wind: :east_gale }, talk) == :haul(:aspen_kirk)
 }
 
 test "a detour hints at the wind that it avoids" {
@@ -67,22 +71,22 @@ test "a carter who doesn't know tonight's wind follows a hint" {
   secret = Secret { night: 2, wind: :south_gale }
 
   (deep_race, _) = fork_at_dusk(by_kirk: 8)
-  expect choose(View { race: deep_race, secret }, after_detour).move == :haul(:aspen_kirk)
-  expect choose(View { race: deep_race, secret }, after_plain_way).move == :haul(:aspen_inn)
+  expect fresh_move(deep_race, secret, after_detour) == :haul(:aspen_kirk)
+  expect fresh_move(deep_race, secret, after_plain_way) == :haul(:aspen_inn)
 
   // Where a wrong guess would strand the sled, a hint isn't enough to leave home on.
-  expect choose(View { race, secret }, after_detour).move == :rest
+  expect fresh_move(race, secret, after_detour) == :rest
 }
 
 test "computer carters play a whole week legally, and all deliver timber" {
-  var game = Game.deal(each(1..=3)), talk = Hunch()
+  var game = Game.deal(each(1..=3)), talk = Hunch(), rivals = Rivals()
   while not game.race.is_over() {
     if game.race.is_dusk() {
       night = game.race.day()
       talk = talk.given(night, game.pass_night())
     }
 
-    _ = game.play(choose(game.view(game.race.mover()), talk).move)
+    _ = game.play(rivals.choose(game.view(game.race.mover()), talk))
   }
 
   expect game.race.sleds.all(sled => sled.delivered >= 10)
@@ -170,7 +174,7 @@ test "a carter who'd rest while cut off brings in all that the day allows, and o
   var rng = random.new(each(1..=4)), deliveries = 0
   for _ in 0..60 {
     (first_game, talk) = thin_week(edit rng)
-    var game = first_game, is_in_breakout = [false; 4]
+    var game = first_game, rivals = Rivals(), is_in_breakout = [false; 4]
     while game.race.day() <= 3 {
       race = copy game.race
       carter = race.mover()
@@ -180,8 +184,7 @@ test "a carter who'd rest while cut off brings in all that the day allows, and o
       by_worth = Options(race, talk).best(talk)
       would_give_up = by_worth == :rest and not route.has_way(race.snow, sled.place, :mill)
 
-      choice = choose(game.view(carter), talk, is_in_breakout[Int(carter)])
-      var move = choice.move
+      var move = rivals.choose(game.view(carter), talk)
       if (would_give_up or is_in_breakout[Int(carter)]) and best > sled.delivered {
         _ = game.play(move)
         expect move is :haul(_) | :shovel(_, _)
@@ -200,7 +203,7 @@ test "a carter who'd rest while cut off brings in all that the day allows, and o
         _ = game.play(move)
       }
 
-      expect choice.is_in_breakout == is_in_breakout[Int(carter)]
+      expect rivals.is_in_breakout == is_in_breakout
       if game.race.is_dusk() { _ = game.pass_night() }
     }
   }

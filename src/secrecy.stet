@@ -21,13 +21,20 @@ pub proof fn outlook_hides_other_secrets(a: Session, b: Session, supposed: Move?
 }
 
 // What's printed of a move is the same whatever the forecast, and whatever the talk.
-pub fn move_hides_secrets(edit a: Session, edit b: Session, in_a: Choice, in_b: Choice) -> Bool {
-  proved require a.game.race == b.game.race and in_a.move == in_b.move
-  proved require a.may_play(in_a) and b.may_play(in_b)
+pub fn move_hides_secrets(edit a: Session, edit b: Session, turn: Turn) -> Bool {
+  proved require a.game.race == b.game.race
+  proved require (turn is :yours(_)) == (a.game.race.mover() == :you)
 
   claim result
 
-  (a.play(in_a) catch _ { [] }) == (b.play(in_b) catch _ { [] })
+  // A rival's secret may well show in which move it chooses.
+  if turn == :theirs and a.rivals_move() != b.rivals_move() { return true }
+  (a.play(turn) catch _ { [] }) == (b.play(turn) catch _ { [] })
+}
+
+fn Session.rivals_move(self) -> Move {
+  var rivals = @rivals
+  rivals.choose(@game.view(@game.race.mover()), @talk)
 }
 
 // What's printed of a night depends on no wind but the one that blew.

@@ -5,12 +5,12 @@ part foresight, hindsight, insight, secrecy, stranding
 import ./board
 import ./command
 import ./game { Game, View }
-import ./history { Event, Step, is_last_hint, is_played_next, is_unprompted, leads_to }
+import ./history { State, Step, is_last_hint, is_played_next, is_unprompted, leads_to }
 import ./hunch { Hunch }
 import ./morning
 import ./outlook
 import ./race { Carter, Move, Race, carter_count, has_only_bare_roads, is_allowed, turns_had }
-import ./rival { Choice, Hint }
+import ./rival { Hint, Rivals }
 import ./route
 import ./story
 import ./valley { Place }
@@ -19,15 +19,14 @@ import ./weather { Forecast, Night, Wind, night_count }
 pub type Session {
   game: Game,
   talk: Hunch,  // This is built from moves and past nights alone, and all the rivals share it.
+  rivals: Rivals = Rivals(),
   last_hints: [Hint?; carter_count] = [none; carter_count],
-  // These are from the last Choices.
-  are_in_breakout: [Bool; carter_count] = [false; carter_count],
   has_quit: Bool = false,
   before_last_move: Frozen<Session>? = none,  // This is where the player made that move.
   steps: ProofOnly<List<Step>> = proof_only([]),
 }
   // The rivals know only their own forecast and what they can infer from moves, and they use both.
-  claim leads_to(@steps, @game, @talk, @are_in_breakout)
+  claim leads_to(@steps, @state())
 
   // The hints come from those same moves.
   claim every carter: Carter { is_last_hint(@steps, carter, @last_hints[Int(carter)]) }
@@ -51,6 +50,8 @@ pub fn Session.new(seed: Int) -> Session {
 
   Session { game: Game.deal(seed), talk: Hunch() }
 }
+
+spec fn Session.state(self) -> State { State { game: @game, talk: @talk, rivals: @rivals } }
 
 pub spec fn Session.is_players_turn(self) -> Bool {
   not @game.race.is_dusk() and @game.race.mover() == :you
@@ -179,7 +180,7 @@ fn Session.take_turn(edit self, move: Move) -> List<Text> {
   proved require @is_players_turn()
 
   before = Frozen.of(self)
-  var lines = @play(Choice { move }) catch refusal { return [story.refusal(refusal)] }
+  var lines = @play(:yours(move)) catch refusal { return [story.refusal(refusal)] }
   @before_last_move = before
   if rival.rumor(before.talk, @talk, @game.secret_night(:you)) is some(rumor) {
     lines.push(story.rumor(rumor))
@@ -188,20 +189,12 @@ fn Session.take_turn(edit self, move: Move) -> List<Text> {
   lines + @play_until_player_is_asked(was_stranded: before.game.race.is_stranded(:you))
 }
 
-fn Session.rivals_choice(self) -> Choice {
-  mover = @game.race.mover()
-  rival.choose(@game.view(mover), @talk, @are_in_breakout[Int(mover)])
-}
-
-// A rival has no choice but the one that its own view, its last choice and the talk lead to.
-spec fn Session.may_play(self, choice: Choice) -> Bool {
-  mover = @game.race.mover()
-  mover == :you or choice == rival.choose(@game.view(mover), @talk, @are_in_breakout[Int(mover)])
-}
+// The player says what their move is. A rival's is chosen as it's played, so no caller has a say.
+type Turn = yours(Move) | theirs
 
 // Makes the mover's move, and lets everyone read it. A refused move isn't seen.
-fn Session.play(edit self, choice: Choice) -> List<Text> {
-  proved require @may_play(choice)
+fn Session.play(edit self, turn: Turn) -> List<Text> {
+  proved require (turn is :yours(_)) == (@game.race.mover() == :you)
 
   claim if succeeds {
     turns_had(@game.race, :you)
@@ -213,16 +206,14 @@ fn Session.play(edit self, choice: Choice) -> List<Text> {
     last == old @last_hints[at] or (succeeds and last is some(hint) and result == [hint.line])
   }
 
-  move = choice.move
-  spec step = Step {
-    game: @game,
-    talk: @talk,
-    are_in_breakout: @are_in_breakout,
-    event: :move(move),
-  }
-
+  spec state = @state()
   before = copy @game.race
   carter = before.mover()
+  move = match turn {
+    :yours(typed) => typed
+    :theirs => @rivals.choose(@game.view(carter), @talk)
+  }
+
   night = @game.secret_night(carter)
   outcome = @game.play(move)
   is_detour = move is :haul(road) and route.is_detour(before, road)
@@ -238,8 +229,7 @@ fn Session.play(edit self, choice: Choice) -> List<Text> {
   }
 
   @talk = talk
-  @are_in_breakout[Int(carter)] = choice.is_in_breakout
-  @steps = proof_only(@steps + [step])
+  @steps = proof_only(@steps + [Step { before: state, event: :move(move) }])
   [line]
 }
 
@@ -251,8 +241,7 @@ fn Session.pass_night(edit self) -> List<Text> {
 
   night = Night(@game.race.day())
   dusk = copy @game.race.snow
-  spec event = Event.night(night, @tonights_wind())
-  spec step = Step { game: @game, talk: @talk, are_in_breakout: @are_in_breakout, event }
+  spec step = Step { before: @state(), event: :night(night, @tonights_wind()) }
   wind = @game.pass_night()
   @steps = proof_only(@steps + [step])
   @talk = @talk.given(night, wind)
@@ -270,9 +259,9 @@ fn Session.play_until_player_is_asked(edit self, was_stranded: Bool) -> List<Tex
   while not @game.race.is_over() {
     if @game.race.is_dusk() { lines.append(@pass_night()) }
     if @game.race.mover() != :you {
-      lines.append(@play(@rivals_choice()) catch _ { panic("a rival only chooses legal moves") })
+      lines.append(@play(:theirs) catch _ { panic("a rival only chooses legal moves") })
     } else if was_stranded and @game.race.is_stranded(:you) {
-      _ = @play(Choice { move: :rest }) catch _ { panic("resting is always legal") }
+      _ = @play(:yours(:rest)) catch _ { panic("resting is always legal") }
       lines.push(story.stranded(@game.race.sled(:you).place))
     } else {
       return lines + [""] + @look()

@@ -36,12 +36,12 @@ fn typed_moves(race: Race) -> List<Text> {
 
 // Plays the mover's turn, at random if it's yours. Returns the line that tells of it.
 fn Session.play_any(edit self, edit rng: random.Rng) -> Text {
-  if @game.race.mover() != :you { return @play(@rivals_choice())[0] }
+  if @game.race.mover() != :you { return @play(:theirs)[0] }
   move = rng.choice(@game.race.legal_moves()) else panic("resting is always legal")
 
   // What dawn says of a move is what it says once the move is made, and everyone has read it.
   supposed = @dawn(move)
-  lines = @play(Choice { move })
+  lines = @play(:yours(move))
   expect @dawn(none) == supposed
   lines[0]
 }
@@ -50,7 +50,7 @@ fn Session.is_like(self, other: Session) -> Bool {
   @game == other.game
     and @talk == other.talk
     and @last_hints == other.last_hints
-    and @are_in_breakout == other.are_in_breakout
+    and @rivals == other.rivals
     and @has_quit == other.has_quit
 }
 
