@@ -5,9 +5,10 @@
 // own last choice. `undo` goes back to an earlier Session, whose history doesn't have the steps
 // that were taken back.
 import ./game { Game }
+import ./hint { Hint, rumor_from }
 import ./hunch { Hunch }
 import ./race { Carter, Move, Race, has_played, is_allowed }
-import ./rival { Hint, Rivals, has_chosen }
+import ./rival { Rivals, has_chosen }
 import ./snow { has_melted }
 import ./valley { Road }
 import ./weather { Night, Wind }
@@ -68,7 +69,7 @@ pub spec fn is_last_hint(steps: [Step], carter: Carter, hint: Hint?) -> Bool {
   night = game.secret_nights[Int(carter)]
   if last.event is :move(move)
       and race.mover() == carter
-      and rival.rumor(talk, rival.read_move(talk, race, night, move), night) is some(rumor) {
+      and rumor_from(talk, rival.read_move(talk, race, night, move), night) is some(rumor) {
     return hint is some(told)
       and told.day == race.past_winds.size + 1
       and told.hour == race.turns_today / 4 + 1

@@ -1,4 +1,6 @@
-// A belief about the week's weather: how likely each order of the winds is.
+// A belief about the week's weather: how likely each order of the winds is. The talk is the one
+// that anyone could work out, and a carter's odds are the talk with that carter's secret added.
+import ./game { View }
 import ./weather { Forecast, Night, Side, Wind }
 
 // Weights are positive, and only their ratios matter.
@@ -59,6 +61,9 @@ pub fn Hunch.given(self, night: Night, wind: Wind) -> Hunch {
   Hunch { weeks }
 }
 
+// Given the talk, returns the odds of the carter who has this view.
+pub fn Hunch.odds_for(self, view: View) -> Hunch { @given(view.secret.night, view.secret.wind) }
+
 // Applies Bayes' rule to something that was seen. `likelihood` says how likely it was under each
 // wind that may blow on this night, and has to be positive.
 pub fn Hunch.weighed(self, night: Night, likelihood: fn(Wind) -> F64) -> Hunch {
@@ -118,14 +123,14 @@ pub fn Hunch.side_percent(self, night: Night, side: Side) -> Percent {
 
 // Returns the chance of each possible run of winds over the `nights` nights that follow the start
 // of `day`. A run stops at the end of the week.
-pub fn Hunch.outlooks(self, day: Int, nights: Size) -> Map<List<Wind>, F64> {
+pub fn Hunch.wind_runs(self, day: Int, nights: Size) -> Map<List<Wind>, F64> {
   total = @total()
-  var outlooks = Map<List<Wind>, F64>()
+  var runs = Map<List<Wind>, F64>()
   for week in @weeks {
-    outlooks.get_or_insert(week.winds[day - 1..].first_items(nights), 0.0) += week.weight / total
+    runs.get_or_insert(week.winds[day - 1..].first_items(nights), 0.0) += week.weight / total
   }
 
-  outlooks
+  runs
 }
 
 fn Hunch.total(self) -> F64 { @weeks.sum(week => week.weight) }

@@ -11,13 +11,13 @@ test "knowing one night rules its wind out of the others" {
   expect is_near(hunch.chance(2, :west_gale), 1.0 / 5.0)
 }
 
-test "outlooks begin with tonight, and stop at the end of the week" {
+test "runs of winds begin with tonight, and stop at the end of the week" {
   hunch = Hunch().given(2, :west_gale).given(6, :east_breeze)
-  expect hunch.outlooks(2, 2).size == 4
-  expect hunch.outlooks(2, 2)
+  expect hunch.wind_runs(2, 2).size == 4
+  expect hunch.wind_runs(2, 2)
     .all((winds, chance) => winds[0] == :west_gale and is_near(chance, 0.25))
-  expect hunch.outlooks(6, 2).keys() == [[:east_breeze]]
-  expect hunch.outlooks(7, 2).keys() == [[]]
+  expect hunch.wind_runs(6, 2).keys() == [[:east_breeze]]
+  expect hunch.wind_runs(7, 2).keys() == [[]]
 }
 
 test "hints multiply, bear on other nights, and outlast a night that passes" {
@@ -29,7 +29,7 @@ test "hints multiply, bear on other nights, and outlast a night that passes" {
 
   twice = hint.weighed(3, wind => if wind == :east_gale { 0.6 } else { 0.2 })
   expect is_near(twice.chance(3, :east_gale), 9.0 / 14.0)
-  expect is_near(twice.outlooks(3, 1).get([:east_gale]) else 0.0, 9.0 / 14.0)
+  expect is_near(twice.wind_runs(3, 1).get([:east_gale]) else 0.0, 9.0 / 14.0)
 }
 
 // Only the two gales from the west and the east are left for night 5, and the west's has this

@@ -5,5 +5,5 @@ part of session
 fn Session.odds(self) -> Hunch {
   claim result.admits(@game.week())
 
-  rival.own_odds(@game.view(:you), @talk)
+  @talk.odds_for(@game.view(:you))
 }

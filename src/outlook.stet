@@ -2,10 +2,10 @@
 // saw, so it can't show anyone's secret but yours.
 import ./board
 import ./game { View }
+import ./hint { Hint }
 import ./hunch { Hunch }
 import ./morning { Morning, Risk }
 import ./race { Carter }
-import ./rival { Hint }
 import ./snow { Snow }
 import ./story
 import ./valley { Road }
@@ -34,7 +34,7 @@ pub fn weather(view: View, secret_nights: [Night], talk: Hunch, last_hints: [Hin
   day = view.race.day()
   if day > night_count { return [board.thaw_line] }
 
-  odds = rival.own_odds(view, talk)
+  odds = talk.odds_for(view)
   var lines = weather_heading
   for night in day..=night_count { lines.push(weather_row(night, secret_nights, odds)) }
   if view.secret.night >= day { lines.push(talk_line(talk, view.secret.night)) }
@@ -74,7 +74,7 @@ pub fn dawn(view: View, talk: Hunch) -> List<Text> {
   race = view.race
   if race.day() > night_count { return [board.thaw_line] }
 
-  odds = rival.own_odds(view, talk)
+  odds = talk.odds_for(view)
   dawn_table(race.snow, morning.mornings(race, odds)) + [risk_line(morning.risk(race, odds))]
 }
 
@@ -82,6 +82,6 @@ pub fn dawn(view: View, talk: Hunch) -> List<Text> {
 pub fn warning(view: View, talk: Hunch) -> List<Text> {
   if view.race.day() > night_count { return [] }
 
-  risk = morning.risk(view.race, rival.own_odds(view, talk))
+  risk = morning.risk(view.race, talk.odds_for(view))
   if risk.woodlot > 0 or risk.mill > 0 { [risk_line(risk)] } else { [] }
 }

@@ -2,11 +2,11 @@
 // Game, so nothing here can look at the forecast.
 import ./breakout
 import ./game { View }
-import ./hunch { Hunch, Percent }
+import ./hunch { Hunch }
 import ./plan
 import ./race { Move, Race, carter_count, is_allowed }
 import ./route
-import ./weather { Night, Side, Wind }
+import ./weather { Night, Wind }
 
 // A carter thinks through every wind that may blow on this many nights.
 const nights_ahead = 2
@@ -20,9 +20,6 @@ const carelessness = 0.4
 // The share of moves that are put down to bluffs and blunders. It keeps any wind from being ruled
 // out.
 const bluff_share = 0.1
-
-// A move has to raise the chance of a wind by this much to be remarked on.
-const remarkable_rise = 0.08
 
 // The legal moves, and what they're worth under each run of winds that may come.
 type Options {
@@ -38,7 +35,7 @@ fn reluctance(race: Race, move: Move) -> F64 {
 
 fn Options.new(race: Race, hunch: Hunch) -> Options {
   moves = race.legal_moves()
-  runs = hunch.outlooks(race.day(), nights_ahead).keys()
+  runs = hunch.wind_runs(race.day(), nights_ahead).keys()
   Options {
     day: race.day(),
     moves,
@@ -50,7 +47,7 @@ fn Options.new(race: Race, hunch: Hunch) -> Options {
 // Returns each move's expected worth. The hunch may allow no wind that the first one ruled out.
 fn Options.expected(self, hunch: Hunch) -> List<F64> {
   var expected = @reluctance.map(logs => -logs)
-  for winds, chance in hunch.outlooks(@day, nights_ahead) {
+  for winds, chance in hunch.wind_runs(@day, nights_ahead) {
     worths = @worths.get(winds) else panic("a hunch only narrows")
     for at, worth in worths { expected[at] += chance * worth }
   }
@@ -86,17 +83,12 @@ fn Options.likelihood(self, move: Move, hunch: Hunch) -> F64 {
   (1.0 - bluff_share) * in_earnest + bluff_share / F64(@moves.size)
 }
 
-// Returns a carter's own odds, which are the talk with that carter's secret added.
-pub fn own_odds(view: View, talk: Hunch) -> Hunch {
-  talk.given(view.secret.night, view.secret.wind)
-}
-
 // Chooses a move from the mover's own view, and `talk`, which is what anyone could have worked out.
 fn choice_for(view: View, talk: Hunch, is_in_breakout: Bool) -> Choice {
   claim is_allowed(view.race, result.move)
 
   race = view.race
-  hunch = own_odds(view, talk)
+  hunch = talk.odds_for(view)
   options = Options(race, hunch)
   best = options.best(hunch)
 
@@ -151,17 +143,3 @@ pub fn read_move(talk: Hunch, race: Race, night: Night, move: Move) -> Hunch {
   options = Options(race, talk)
   talk.weighed(night, wind => options.likelihood(move, talk.given(night, wind)))
 }
-
-pub data Rumor { night: Night, side: Side, percent: Percent }
-
-// Returns the side that the night's wind is thought likeliest to come from, if a move has just
-// raised its chance by enough to remark on.
-pub fn rumor(before: Hunch, after: Hunch, night: Night) -> Rumor? {
-  side = try Side.all.max_by(side => after.side_chance(night, side))
-  chance = after.side_chance(night, side)
-  if chance - before.side_chance(night, side) < remarkable_rise { return none }
-  Rumor { night, side, percent: after.side_percent(night, side) }
-}
-
-// A move that started a rumor about its own carter's night. `line` is how the move was told.
-pub data Hint { day: Int, hour: Int, side: Side, line: Text }

@@ -1,6 +1,7 @@
 import random
 import ./fixtures { rest_through, rest_until_your_turn, snow_with }
 import ./game { Game, Secret }
+import ./hint { rumor_from }
 import ./race { Carter }
 import ./session { after, rests, round_trips, score, type_lines }
 import ./snow { Snow }
@@ -55,8 +56,8 @@ test "a whole week of the same bluff doesn't rule out the wind that will blow" {
 
 test "only a move that shifts the odds starts a rumor" {
   (race, talk) = fork_at_dusk()
-  expect rumor(talk, read_move(talk, race, 5, :haul(:aspen_kirk)), 5)?.side == :east
-  expect rumor(talk, read_move(talk, race, 5, :rest), 5) is none
+  expect rumor_from(talk, read_move(talk, race, 5, :haul(:aspen_kirk)), 5)?.side == :east
+  expect rumor_from(talk, read_move(talk, race, 5, :rest), 5) is none
 }
 
 test "a detour says nothing once its carter's night has passed" {

@@ -5,12 +5,13 @@ part foresight, hindsight, insight, secrecy, stranding
 import ./board
 import ./command
 import ./game { Game, View }
+import ./hint { Hint, rumor_from }
 import ./history { State, Step, is_last_hint, is_played_next, is_unprompted, leads_to }
 import ./hunch { Hunch }
 import ./morning
 import ./outlook
 import ./race { Carter, Move, Race, carter_count, has_only_bare_roads, is_allowed, turns_had }
-import ./rival { Hint, Rivals }
+import ./rival { Rivals }
 import ./route
 import ./story
 import ./valley { Place }
@@ -182,7 +183,7 @@ fn Session.take_turn(edit self, move: Move) -> List<Text> {
   before = Frozen.of(self)
   var lines = @play(:yours(move)) catch refusal { return [story.refusal(refusal)] }
   @before_last_move = before
-  if rival.rumor(before.talk, @talk, @game.secret_night(:you)) is some(rumor) {
+  if rumor_from(before.talk, @talk, @game.secret_night(:you)) is some(rumor) {
     lines.push(story.rumor(rumor))
   }
 
@@ -219,7 +220,7 @@ fn Session.play(edit self, turn: Turn) -> List<Text> {
   is_detour = move is :haul(road) and route.is_detour(before, road)
   line = story.turn(carter, outcome, is_detour, before.snow)
   talk = rival.read_move(@talk, before, night, move)
-  if rival.rumor(@talk, talk, night) is some(rumor) {
+  if rumor_from(@talk, talk, night) is some(rumor) {
     @last_hints[Int(carter)] = Hint {
       day: before.day(),
       hour: before.hour(),

@@ -1,9 +1,9 @@
 // Puts what happens into words.
 import unicode/wrapping
 import ./command { Mistake }
+import ./hint { Hint, Rumor }
 import ./hunch { Hunch }
 import ./race { Carter, Haul, Outcome, Race, Refusal, Sled, full_load }
-import ./rival { Hint, Rumor }
 import ./snow { Snow, shovelful }
 import ./valley { Place, Road, roads_at }
 import ./weather { Night, Side, Wind, breeze_melt, gale_melt, sheltered_melt }
