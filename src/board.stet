@@ -3,13 +3,12 @@
 import ./game { Secret, View }
 import ./race { Carter, Race, day_count, hours_per_day }
 import ./snow { Snow }
+import ./story
 import ./valley { Place, Road }
 import ./weather { Night, Wind }
 
 const map_width = 49
 const map_height = 9
-
-pub const thaw_line = "Tonight the thaw takes every road."
 
 type Canvas { rows: List<List<u8>> }
 
@@ -75,9 +74,9 @@ fn sides(winds: [Wind]) -> Text {
 }
 
 fn forecast_lines(view: View, secret_nights: [Night]) -> List<Text> {
-  day = view.race.day()
-  if day == day_count { return [thaw_line] }
+  if view.race.is_last_day() { return [story.thaw_line] }
 
+  day = view.race.day()
   Secret { night, wind } = view.secret
   to_come = Wind.all.filter(other => not view.race.past_winds.has(other))
   gales = sides(to_come.filter(other => other.is_gale))

@@ -1,6 +1,5 @@
 // Tells you what you can work out about the nights ahead. It's given your View and what everyone
 // saw, so it can't show anyone's secret but yours.
-import ./board
 import ./game { View }
 import ./hint { Hint }
 import ./hunch { Hunch }
@@ -29,18 +28,27 @@ fn talk_line(talk: Hunch, night: Night) -> Text {
   "The talk of your night {night}: {sides.join(", ")}."
 }
 
+// `night` is the one that the carter knows.
+fn hint_lines(carter: Carter, last: Hint?, night: Night, odds: Hunch) -> List<Text> {
+  hint = last else return ["{carter.title} has given no hint."]
+  when = "on day {hint.day} at hour {hint.hour}"
+  wind = "{hint.side.article()} {hint.side} wind"
+  mark = if odds.side_percent(night, hint.side) == 0 { ", which is ruled out" } else { "" }
+  ["{carter.title}'s last hint, {when}, was of {wind}{mark}:", hint.line]
+}
+
 // `secret_nights` and `last_hints` have an item for each carter.
 pub fn weather(view: View, secret_nights: [Night], talk: Hunch, last_hints: [Hint?]) -> List<Text> {
-  day = view.race.day()
-  if day > night_count { return [board.thaw_line] }
+  if view.race.is_last_day() { return [story.thaw_line] }
 
+  day = view.race.day()
   odds = talk.odds_for(view)
   var lines = weather_heading
   for night in day..=night_count { lines.push(weather_row(night, secret_nights, odds)) }
   if view.secret.night >= day { lines.push(talk_line(talk, view.secret.night)) }
   for at, carter in Carter.all {
     if carter != :you and secret_nights[at] >= day {
-      lines.append(story.last_hint(carter, last_hints[at], secret_nights[at], odds))
+      lines.append(hint_lines(carter, last_hints[at], secret_nights[at], odds))
     }
   }
 
@@ -72,7 +80,7 @@ fn risk_line(risk: Risk) -> Text {
 
 pub fn dawn(view: View, talk: Hunch) -> List<Text> {
   race = view.race
-  if race.day() > night_count { return [board.thaw_line] }
+  if race.is_last_day() { return [story.thaw_line] }
 
   odds = talk.odds_for(view)
   dawn_table(race.snow, morning.mornings(race, odds)) + [risk_line(morning.risk(race, odds))]
@@ -80,7 +88,7 @@ pub fn dawn(view: View, talk: Hunch) -> List<Text> {
 
 // Returns the last line of `dawn`, if there's any chance of being cut off.
 pub fn warning(view: View, talk: Hunch) -> List<Text> {
-  if view.race.day() > night_count { return [] }
+  if view.race.is_last_day() { return [] }
 
   risk = morning.risk(view.race, talk.odds_for(view))
   if risk.woodlot > 0 or risk.mill > 0 { [risk_line(risk)] } else { [] }

@@ -90,7 +90,10 @@ pub fn Race.sled(self, carter: Carter) -> Sled { @sleds[Int(carter)] }
 pub fn Race.day(self) -> Int { @past_winds.size + 1 }
 pub fn Race.hour(self) -> Int { @turns_today / carter_count + 1 }
 pub fn Race.is_dusk(self) -> Bool { @turns_today == turns_per_day }
-pub fn Race.is_over(self) -> Bool { @is_dusk() and @day() >= day_count }
+pub fn Race.is_over(self) -> Bool { @is_dusk() and @is_last_day() }
+
+// No night follows the last day.
+pub fn Race.is_last_day(self) -> Bool { @day() >= day_count }
 
 // Everyone moves once an hour, and each day the next carter goes first.
 pub fn Race.mover(self) -> Carter { Carter.all[(@past_winds.size + @turns_today) % carter_count] }

@@ -1,14 +1,16 @@
 // Puts what happens into words.
 import unicode/wrapping
 import ./command { Mistake }
-import ./hint { Hint, Rumor }
-import ./hunch { Hunch }
+import ./hint { Rumor }
 import ./race { Carter, Haul, Outcome, Race, Refusal, Sled, full_load }
 import ./snow { Snow, shovelful }
 import ./valley { Place, Road, roads_at }
-import ./weather { Night, Side, Wind, breeze_melt, gale_melt, sheltered_melt }
+import ./weather { Wind, breeze_melt, gale_melt, sheltered_melt }
 
 const line_width = 80.0
+
+// The last day has this in place of anything about the nights ahead.
+pub const thaw_line = "Tonight the thaw takes every road."
 
 pub fn rules() -> List<Text> {
   text = """
@@ -77,22 +79,9 @@ pub fn turn(carter: Carter, outcome: Outcome, is_detour: Bool, snow: Snow) -> Te
   }
 }
 
-fn article(side: Side) -> Str {
-  if side == :east { "an" } else { "a" }
-}
-
 pub fn rumor(rumor: Rumor) -> Text {
-  wind = "{article(rumor.side)} {rumor.side} wind on night {rumor.night}"
+  wind = "{rumor.side.article()} {rumor.side} wind on night {rumor.night}"
   "  Heads turn. The talk is of {wind} ({rumor.percent}%)."
-}
-
-// `night` is the one that the carter knows, and `odds` are the player's.
-pub fn last_hint(carter: Carter, last: Hint?, night: Night, odds: Hunch) -> List<Text> {
-  hint = last else return ["{carter.title} has given no hint."]
-  when = "on day {hint.day} at hour {hint.hour}"
-  wind = "{article(hint.side)} {hint.side} wind"
-  mark = if odds.side_percent(night, hint.side) == 0 { ", which is ruled out" } else { "" }
-  ["{carter.title}'s last hint, {when}, was of {wind}{mark}:", hint.line]
 }
 
 pub fn stranded(place: Place) -> Text {
@@ -102,7 +91,7 @@ pub fn stranded(place: Place) -> Text {
 pub fn night(number: Int, wind: Wind, dusk: Snow, dawn: Snow) -> List<Text> {
   held = Road.all.filter(road => dusk.is_packed(road) and dusk.exposure(road) == wind.side)
   bared = Road.all.filter(road => dawn.is_bare(road) and not dusk.is_bare(road))
-  lines: List<Text> = ["", "*** Night {number} brings {article(wind.side)} {wind.title()}. ***"]
+  lines: List<Text> = ["", "*** Night {number} brings {wind.side.article()} {wind.title()}. ***"]
   lines + road_news("Packing saved", held) + road_news("Now bare:", bared) + [""]
 }
 

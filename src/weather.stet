@@ -9,6 +9,10 @@ pub type Night = Int where 1 <= it <= night_count
 // Where a wind comes from, or which wind a road lies open to.
 pub type Side = west | south | east
 
+pub fn Side.article(self) -> Str {
+  if self == :east { "an" } else { "a" }
+}
+
 pub table Wind | side: Side | is_gale: Bool {
   west_breeze  | :west      | false
   west_gale    | :west      | true
