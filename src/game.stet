@@ -2,7 +2,8 @@
 // as one carter's secret, or once that night has passed.
 import random
 import ./race {
-  Carter, Move, Outcome, Race, carter_count, has_played, is_allowed, is_fair_step, is_true_report,
+  Carter, Move, Outcome, Race, carter_count, has_played, is_allowed, has_traveled_fairly,
+  is_true_report,
 }
 import ./snow { Snow, has_melted }
 import ./valley { road_count }
@@ -30,7 +31,7 @@ pub type Game {
   claim every method { @race.snow.depths.sum() <= (old @race.snow.depths).sum() }
   claim every method {
     every at in 0..carter_count {
-      is_fair_step(old @race.sleds[at], @race.sleds[at], old @race.snow)
+      has_traveled_fairly(old @race.sleds[at], @race.sleds[at], old @race.snow)
     }
   }
 

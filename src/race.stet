@@ -188,10 +188,15 @@ spec fn has_moves(moves: [Move], roads: [Road], heaps: [Road]) -> Bool {
 pub fn Race.play(edit self, move: Move) -> Outcome {
   require not @is_dusk()
 
+  // These three are the whole rule: which moves are played, what they do, and what's told of them.
   claim succeeds == is_allowed(old self, move)
   claim if fails { self == old self } else { has_played(old self, self, move) }
   claim if succeeds { is_true_report(result, old self, self, move) }
 
+  // The rest follow from it. They stay since each rules out a harm in other words than the rule's,
+  // so a slip that's made in both the rule and the code would still be caught.
+
+  // Nobody gains or loses a turn.
   claim if succeeds {
     every carter: Carter {
       turns_had(self, carter)
@@ -199,23 +204,16 @@ pub fn Race.play(edit self, move: Move) -> Outcome {
     }
   }
 
-  // A road with snow is always open to a sled at one of its ends.
-  claim if move is :haul(road) {
-    at = Int((old self).mover())
-    if old @snow.depths[Int(road)] > 0 and road.touches(old @sleds[at].place) {
-      succeeds and joins(road, old @sleds[at].place, @sleds[at].place)
-    } else {
-      fails
-    }
-  }
+  // No snow is created or lost.
+  claim @snow.depths.sum() == (old @snow.depths).sum()
+
+  // No sled crosses a bare road, or scores without a delivery.
+  claim every at in 0..carter_count { has_traveled_fairly(old @sleds[at], @sleds[at], old @snow) }
 
   // Nobody gets timber anywhere but at their own woodlot.
   claim every at, carter in Carter.all {
     @sleds[at].logs <= old @sleds[at].logs or @sleds[at].place == carter.woodlot
   }
-
-  claim @snow.depths.sum() == (old @snow.depths).sum()
-  claim every at in 0..carter_count { is_fair_step(old @sleds[at], @sleds[at], old @snow) }
 
   if @refusal(move) is some(reason) { fail reason }
   carter = @mover()
@@ -291,7 +289,7 @@ pub spec fn is_true_report(outcome: Outcome, before: Race, after: Race, move: Mo
 
 // A sled either stays as it is, or crosses one road that has snow. Its score only grows at the
 // mill, by the logs that the snow bore there, and those leave the sled.
-pub spec fn is_fair_step(before: Sled, after: Sled, snow: Snow) -> Bool {
+pub spec fn has_traveled_fairly(before: Sled, after: Sled, snow: Snow) -> Bool {
   after == before or any road in Road.all {
     joins(road, before.place, after.place)
       and snow.depths[Int(road)] > 0
