@@ -1,7 +1,6 @@
 import random
 import ./fixtures { rest_through, rest_until_your_turn, snow_with }
 import ./game { Game, Secret }
-import ./hint { rumor_from }
 import ./race { Carter }
 import ./session { after, rests, round_trips, score, type_lines }
 import ./snow { Snow }
@@ -12,7 +11,7 @@ const first_winds: [Wind; 4] = [:south_breeze, :south_gale, :east_breeze, :west_
 
 // It's your last hour on day 5, and only the two gales from the west and the east are left. Your
 // road by Kirk lies open to the west, and your road by Inn, which is a little deeper, to the east.
-fn fork_at_dusk(by_kirk: Size = 5) -> (Race, Hunch) {
+pub fn fork_at_dusk(by_kirk: Size = 5) -> (Race, Hunch) {
   kirk = Size(by_kirk + 6)  // The first four nights melt 6.
   inn = Size(kirk + 1)
   snow = snow_with(
@@ -52,12 +51,6 @@ test "a whole week of the same bluff doesn't rule out the wind that will blow" {
   var talk = first_talk
   for _ in 0..28 { talk = read_move(talk, race, 5, move) }
   expect talk.chance(5, :west_gale) > 0.0 and talk.chance(5, :east_gale) > 0.0
-}
-
-test "only a move that shifts the odds starts a rumor" {
-  (race, talk) = fork_at_dusk()
-  expect rumor_from(talk, read_move(talk, race, 5, :haul(:aspen_kirk)), 5)?.side == :east
-  expect rumor_from(talk, read_move(talk, race, 5, :rest), 5) is none
 }
 
 test "a detour says nothing once its carter's night has passed" {

@@ -130,9 +130,18 @@ spec fn has_gone_back(before: Session, after: Session) -> Bool {
     and identical(after, Session { ..earlier.value, has_quit: before.has_quit })
 }
 
-fn Session.quit(edit self) -> List<Text> {
-  @has_quit = true
-  ["You unhitch your horse and walk home."]
+// Makes the player's move, and goes on until they're asked again or the race is over.
+fn Session.take_turn(edit self, move: Move) -> List<Text> {
+  proved require @is_players_turn()
+
+  before = Frozen.of(self)
+  var lines = @play(:yours(move)) catch refusal { return [story.refusal(refusal)] }
+  @before_last_move = before
+  if rumor_from(before.talk, @talk, @game.secret_night(:you)) is some(rumor) {
+    lines.push(story.rumor(rumor))
+  }
+
+  lines + @play_until_player_is_asked(was_stranded: before.game.race.is_stranded(:you))
 }
 
 fn Session.weather(self) -> List<Text> {
@@ -176,18 +185,9 @@ fn Session.undo(edit self) -> List<Text> {
   ["You take back your last move.", ""] + @look()
 }
 
-// Makes the player's move, and goes on until they're asked again or the race is over.
-fn Session.take_turn(edit self, move: Move) -> List<Text> {
-  proved require @is_players_turn()
-
-  before = Frozen.of(self)
-  var lines = @play(:yours(move)) catch refusal { return [story.refusal(refusal)] }
-  @before_last_move = before
-  if rumor_from(before.talk, @talk, @game.secret_night(:you)) is some(rumor) {
-    lines.push(story.rumor(rumor))
-  }
-
-  lines + @play_until_player_is_asked(was_stranded: before.game.race.is_stranded(:you))
+fn Session.quit(edit self) -> List<Text> {
+  @has_quit = true
+  ["You unhitch your horse and walk home."]
 }
 
 // The player says what their move is. A rival's is chosen as it's played, so no caller has a say.
