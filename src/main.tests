@@ -123,3 +123,15 @@ test "a race ends with the scores, who shares the win, and the seed" with scenar
     ]
   })
 }
+
+const readme: Str = embed "../README.md"
+
+test "README.md's first few moves run as shown" with scenarios {
+  with_tool(() => {
+    output = run_command("--seed 5", input: "inn\nmill\nweather\ninn\naspen\n").stdout
+    [_, board, _, inn, _, mill, _, weather, _] =
+      readme.split_text("```\n").list() else panic("it shows four answers")
+    expect output.contains(board + inn) and output.contains(mill + weather)
+    expect output.contains("*** Night 1 brings")
+  })
+}
