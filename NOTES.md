@@ -19,12 +19,12 @@
 ## Other rules
 The race:
 - I move first on day 1, and each day the next carter does.
-- The four secrets are nights 2 to 5, dealt at random. Nobody is told night 1 or night 6.
+- The four secrets are nights 2 to 5, dealt at random. Everyone knows who holds which.
 - Every woodlot starts with one road 9 deep and one 7 deep, open to different winds. The mill's roads
   start 9 deep.
 - Sleds don't block each other or wear the snow, and woodlots never run out. Coming home tops up a
   part load.
-- Snow may be shoveled onto a bare road, which opens it, or onto a packed one, which stays packed.
+- Snow may be shoveled onto a packed road, which stays packed.
 - Being stranded is judged only on my own turns. A road that opens and goes bare again between two of
   them brings no new stop.
 - Turns that passed by themselves aren't moves of mine, so they're taken back with the `rest` before.
@@ -42,8 +42,8 @@ What I'm shown:
 - A haul is called a detour if another road would reach the sled's goal sooner, or as soon over deeper
   snow. The goal is the mill for a sled with logs, and home for an empty one.
 - Percentages from 1 to 99 are rounded to the nearest whole one in that range. They needn't add up to 100.
-- A move is remarked on if it raises the talk's chance of the side that's now likeliest, on its own
-  carter's night, by 8 points or more. I hear of my own such move at once, and a rival's is a hint.
+- A move turns heads, or is a hint, if it raises the talk's chance of the side that's now likeliest on
+  its own carter's night by 8 points or more.
 - A hint is ruled out just when my odds give both of its side's winds 0% on that night.
 - `dawn` has a row for each road with snow, and a column for each wind that my odds allow tonight. Its
   chance of being cut off counts a way that's already lost, but never the place where I stand.
@@ -51,7 +51,7 @@ What I'm shown:
 - A night's news says that packing saved a road only if the road lay open to that wind.
 
 What I type:
-- Commands ignore case, and words may be cut short. An empty line shows the board again.
+- Commands ignore case, and any word but `quit` may be cut short. An empty line shows the board again.
 - A mistyped or refused move after `dawn` gets the answer that it would get alone, even on day 7. Any
   other command there gets `Write it as: dawn [MOVE]`, whatever words follow it.
 - The seed is shown only at the end, since it gives away the forecast. Ctrl-C ends the program without it.
