@@ -157,7 +157,7 @@ Stet's compiler proves these for every week, whatever you type.
   own last choice. The talk and the hints are built only from the moves and winds that everyone saw. The
   board, `weather` and `dawn` rest on no secret but yours, and the news of a move or a night rests on
   nothing that's still hidden.
-- **Questions and typing mistakes cost nothing.** A line that's read as a legal move is played, and any
+- **Questions and refused moves cost nothing.** A line that's read as a legal move is played, and any
   other line but `undo` leaves the race as it was. Only the whole word `quit` is read as quitting. Your
   turn passes by itself only while you're stranded, after you've been shown that and have rested.
 - **`undo` leaves no trace.** It works just when the rules above say, and puts everything back as it
